@@ -4,21 +4,25 @@
 
 pub module
 
+import ./curve
+
 must only panic explicitly
 
 // The argument that can't describe a detector, with the value that was given.
-pub type InvalidDetector = dead_time(F64)
+pub type InvalidDetector = dead_time(F64) | paralyzable_fraction(F64)
 
 InvalidDetector is Shown {
   fn text(self) -> Text {
     match self {
       :dead_time(value) => "the dead time must be finite and not negative, but is {value}"
+      :paralyzable_fraction(value) => "the paralyzable fraction must be from 0 to 1, but is {value}"
     }
   }
 }
 
 // Why a reading wasn't corrected.
 pub type Refusal =
+  | two_valued
   | invalid_rate(F64)
   | above_maximum(F64)  // This holds the detector's maximum.
   | too_large
@@ -26,6 +30,7 @@ pub type Refusal =
 Refusal is Shown {
   fn text(self) -> Text {
     match self {
+      :two_valued => "a paralyzable detector gives the same reading at two true rates"
       :invalid_rate(rate) => "a measured rate must be finite and not negative, but is {rate}"
       :above_maximum(maximum) => "no true rate gives this reading: the model's maximum is {maximum}"
       :too_large => "the result is too large to represent"
@@ -33,29 +38,56 @@ Refusal is Shown {
   }
 }
 
-pub type Detector { pub readonly dead_time: F64 }
-  claim is_amount(@dead_time)
+pub type Detector {
+  pub readonly dead_time: F64,
+  pub readonly paralyzable_fraction: F64,  // 0 is non-paralyzable, and 1 is paralyzable.
+}
+  claim is_amount(@dead_time) and 0.0 <= @paralyzable_fraction <= 1.0
 
 // A detector that ignores the events that arrive while it's dead.
-pub fn Detector.non_paralyzable(dead_time: F64) -> Detector fails InvalidDetector {
-  claim succeeds == (dead_time.is_finite() and dead_time >= 0.0)
-  claim if succeeds { result.dead_time == dead_time }
+pub fn Detector.non_paralyzable(dead_time: F64) -> Detector fails InvalidDetector uses nothing {
+  claim if succeeds {
+    result.dead_time == dead_time and result.paralyzable_fraction == 0.0
+  }
+
+  checked_detector(dead_time, 0.0)
+}
+
+// A detector with a dead time of which only a fraction is paralyzable. Its readings also peak and
+// then fall, and the true rate that it gives is the one below that peak. A fraction of 1 is the
+// paralyzable model, and is refused like it.
+pub fn Detector.hybrid(dead_time: F64, paralyzable_fraction: F64) -> Detector fails InvalidDetector
+    uses nothing {
+  claim if succeeds {
+    result.dead_time == dead_time and result.paralyzable_fraction == paralyzable_fraction
+  }
+
+  checked_detector(dead_time, paralyzable_fraction)
+}
+
+fn checked_detector(dead_time: F64, paralyzable_fraction: F64) -> Detector fails InvalidDetector {
+  claim succeeds
+    == (dead_time.is_finite() and dead_time >= 0.0 and 0.0 <= paralyzable_fraction <= 1.0)
 
   if not is_amount(dead_time) { fail :dead_time(dead_time) }
-  Detector { dead_time }
+  if not (0.0 <= paralyzable_fraction <= 1.0) { fail :paralyzable_fraction(paralyzable_fraction) }
+  Detector { dead_time, paralyzable_fraction }
 }
 
 // Returns the rate that no reading can exceed. A non-paralyzable detector only approaches it.
 pub fn Detector.max_measured_rate(self) -> F64 uses nothing {
   // Dividing by -0.0 would give a negative maximum.
-  if @dead_time == 0.0 { F64.infinity() } else { 1.0 / @dead_time }
+  if @dead_time == 0.0 { return F64.infinity() }
+  curve.max_reading(@paralyzable_fraction) / @dead_time
 }
 
 // Returns the true rate at which this detector shows `measured`.
 pub fn Detector.true_rate(self, measured: F64) -> F64 fails Refusal uses nothing {
+  claim if @paralyzable_fraction == 1.0 { fails Refusal.two_valued }
   claim if succeeds { 0.0 <= measured <= @max_measured_rate() }
   claim if succeeds { result.is_finite() and result >= measured }
 
+  if @paralyzable_fraction == 1.0 { fail :two_valued }
   if not is_amount(measured) { fail :invalid_rate(measured) }
   rate = measured + measured * @loss_at_reading(measured)
   if not rate.is_finite() { fail :too_large }
@@ -68,10 +100,12 @@ fn Detector.loss_at_reading(self, measured: F64) -> F64 fails Refusal {
   claim if succeeds { result >= 0.0 }
 
   maximum = @max_measured_rate()
+  if not (measured <= maximum) { fail :above_maximum(maximum) }
   reading = measured * @dead_time
+  if @paralyzable_fraction > 0.0 { return curve.low_branch_loss(reading, @paralyzable_fraction) }
 
-  // Only an infinite rate would reach the maximum. The two tests can differ by a rounding.
-  if measured >= maximum or reading >= 1.0 { fail :above_maximum(maximum) }
+  // Here only an infinite rate would reach the maximum. The two tests can differ by a rounding.
+  if measured == maximum or reading >= 1.0 { fail :above_maximum(maximum) }
   reading / (1.0 - reading)
 }
 

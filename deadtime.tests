@@ -33,3 +33,79 @@ test "a dead time or a rate that's negative or not finite is refused" {
 test "a true rate that overflows is refused" {
   expect Detector.non_paralyzable(9e-309).true_rate(1e308) fails :too_large
 }
+
+// The model as the textbooks give it, which shares nothing with the package's own form.
+fn shown_rate(rate: F64, dead_time: F64, fraction: F64) -> F64 {
+  load = rate * dead_time
+  rate * (-fraction * load).exp() / (1.0 + (1.0 - fraction) * load)
+}
+
+// Whether the logarithm of `shown_rate` still has a positive slope at this true rate.
+fn is_rising(rate: F64, dead_time: F64, fraction: F64) -> Bool {
+  load = rate * dead_time
+  fraction * load * (1.0 + (1.0 - fraction) * load) < 1.0
+}
+
+// Checks that a reading is either refused for a true reason, or gets the low rate that produces it.
+fn expect_inverted(detector: Detector, measured: F64) {
+  rate = detector.true_rate(measured) catch refusal {
+    match refusal {
+      :above_maximum(maximum) => expect measured >= maximum
+      :too_large => expect measured > 1e100
+      :two_valued | :invalid_rate(_) => panic("{measured} was refused: {refusal}")
+    }
+
+    return
+  }
+
+  (dead_time, fraction) = (detector.dead_time, detector.paralyzable_fraction)
+  expect is_close(shown_rate(rate, dead_time, fraction), measured, 1e-14)
+  expect is_rising(rate * (1.0 - 1e-14), dead_time, fraction)
+}
+
+type Share = u16 where it < 1000
+
+test "a hybrid detector recovers the rate that produced a reading" (percent: u8, share: Share) {
+  fraction = F64(percent % 100) / 100.0
+  rate = F64(share) * 1e3  // This is below 1 / dead time, and no curve peaks before that.
+  measured = shown_rate(rate, 1e-6, fraction)
+  expect is_close(Detector.hybrid(1e-6, fraction).true_rate(measured), rate, 1e-12)
+}
+
+test "any reading on any hybrid detector is inverted or rightly refused" (a: F64, b: F64, c: F64) {
+  if not (a.is_finite() and b.is_finite() and c.is_finite()) { return }
+  expect_inverted(Detector.hybrid(a.abs(), b.abs() % 1.0), c.abs())
+}
+
+const fractions: List<F64> = [5e-324, 1e-300, 1e-32, 1e-16, 1e-8, 0.01, 0.5, 0.99, 1.0 - 1e-16]
+
+test "readings from zero right up to the peak are inverted, and the next one is refused" {
+  detector = Detector.hybrid(each(1e-9, 3e-4, 1.0, 49.0), each(fractions))
+  maximum = detector.max_measured_rate()
+  for power in 0..=60 {
+    expect_inverted(detector, maximum * 0.5.powi(power))
+    expect_inverted(detector, maximum * (1.0 - 0.5.powi(power)))
+  }
+
+  expect detector.true_rate(maximum) > maximum
+  expect detector.true_rate(maximum.nextafter(F64.infinity())) fails :above_maximum(_)
+}
+
+test "the maximum is the highest rate that the detector shows" {
+  fraction = each(0.01, 0.2, 0.5, 0.9, 1.0)
+  var highest = 0.0
+  for step in 0..200_000 {
+    highest = max(highest, shown_rate(F64(step) * 50.0, 2e-6, fraction))
+  }
+
+  expect is_close(Detector.hybrid(2e-6, fraction).max_measured_rate(), highest, 1e-8)
+}
+
+test "a hybrid detector's ends are the other two models" {
+  expect Detector.hybrid(2e-6, each(0.0, -0.0)) == Detector.non_paralyzable(2e-6)
+  expect Detector.hybrid(2e-6, 1.0).true_rate(1000.0) fails :two_valued
+}
+
+test "a paralyzable fraction outside 0 to 1 is refused" {
+  expect Detector.hybrid(1e-6, each(not_amounts + [1.0 + 1e-15])) fails :paralyzable_fraction(_)
+}

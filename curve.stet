@@ -1,0 +1,58 @@
+// The response curve that all three models share, and its inversion.
+//
+// With a true rate n, a dead time t and a paralyzable fraction f, a detector shows the rate
+//
+//     m = n exp(-f n t) / (1 + (1 - f) n t)
+//
+// Nothing here has a unit. The `load` is n t, the `reading` is m t, and the `loss` is n / m - 1,
+// the number of events lost for each one counted. Solving for the loss keeps its digits when it's
+// tiny, and a loss that isn't negative can't take a correction below what was measured.
+
+import extra/dual { Elementary }
+
+must only panic explicitly
+
+fn loss_at_load<T: Elementary>(load: T, fraction: F64) -> T {
+  non_paralyzable_loss = (1.0 - fraction) * load
+  (fraction * load).expm1() * (non_paralyzable_loss + 1.0) + non_paralyzable_loss
+}
+
+// The load that gives the highest reading. It's the positive root of f x (1 + (1 - f) x) = 1.
+fn peak_load(fraction: F64) -> F64 {
+  2.0 / (fraction + (fraction * (4.0 - 3.0 * fraction)).sqrt())
+}
+
+// Returns the highest reading. With a fraction of 0 there's no peak, and this is the curve's limit.
+pub fn max_reading(fraction: F64) -> F64 {
+  if fraction == 0.0 { return 1.0 }
+  load = peak_load(fraction)
+  load / (1.0 + loss_at_load(load, fraction))
+}
+
+// Returns the loss at the lower of the two loads that give this reading. The fraction has to be
+// above 0. A reading that was rounded to just above the peak gets the peak's loss.
+pub fn low_branch_loss(reading: F64, fraction: F64) -> F64 {
+  claim terminates
+  claim result >= 0.0
+
+  peak_loss = loss_at_load(peak_load(fraction), fraction)
+  if not (peak_loss >= 0.0) { panic("the curve peaks at a positive load") }
+
+  // This is Newton's method. The shortfall is convex, and isn't negative at a loss of 0, so each
+  // step rises toward the first root and doesn't pass it. It ends when rounding stops the rise.
+  var loss = 0.0
+  loop {
+    invariant loss >= 0.0
+    decreases u64.max_value() - loss.ordered_bits()
+
+    [guess] = dual.Dual.variables([loss])
+    shortfall = loss_at_load(reading * (guess + 1.0), fraction) - guess
+    if shortfall.v <= 0.0 { return loss }
+
+    // At the peak the slope vanishes, and rounding could send a step onto the high branch.
+    next = loss - shortfall.v / shortfall.d[0]
+    if not (shortfall.d[0] < 0.0 and next < peak_loss) { return peak_loss }
+    if next <= loss { return loss }
+    loss = next
+  }
+}
