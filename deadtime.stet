@@ -41,6 +41,7 @@ Refusal is Shown {
 pub type Detector {
   pub readonly dead_time: F64,
   pub readonly paralyzable_fraction: F64,  // 0 is non-paralyzable, and 1 is paralyzable.
+  pub readonly is_low_branch_assumed: Bool,
 }
   claim is_amount(@dead_time) and 0.0 <= @paralyzable_fraction <= 1.0
 
@@ -53,6 +54,14 @@ pub fn Detector.non_paralyzable(dead_time: F64) -> Detector fails InvalidDetecto
   checked_detector(dead_time, 0.0)
 }
 
+// A detector whose dead time starts again with every event. It refuses to correct any reading
+// unless the caller uses `assume_low_branch`.
+pub fn Detector.paralyzable(dead_time: F64) -> Detector fails InvalidDetector uses nothing {
+  claim if succeeds { result.dead_time == dead_time and result.is_two_valued() }
+
+  checked_detector(dead_time, 1.0)
+}
+
 // A detector with a dead time of which only a fraction is paralyzable. Its readings also peak and
 // then fall, and the true rate that it gives is the one below that peak. A fraction of 1 is the
 // paralyzable model, and is refused like it.
@@ -61,6 +70,8 @@ pub fn Detector.hybrid(dead_time: F64, paralyzable_fraction: F64) -> Detector fa
   claim if succeeds {
     result.dead_time == dead_time and result.paralyzable_fraction == paralyzable_fraction
   }
+
+  claim if succeeds and paralyzable_fraction == 1.0 { result.is_two_valued() }
 
   checked_detector(dead_time, paralyzable_fraction)
 }
@@ -71,7 +82,22 @@ fn checked_detector(dead_time: F64, paralyzable_fraction: F64) -> Detector fails
 
   if not is_amount(dead_time) { fail :dead_time(dead_time) }
   if not (0.0 <= paralyzable_fraction <= 1.0) { fail :paralyzable_fraction(paralyzable_fraction) }
-  Detector { dead_time, paralyzable_fraction }
+  Detector { dead_time, paralyzable_fraction, is_low_branch_assumed: false }
+}
+
+// Returns this detector, set to take the lower of the two true rates that give a paralyzable
+// reading. That's right only if the true rate is at most 1 / dead time. It makes no difference to
+// the other models.
+pub restricted fn Detector.assume_low_branch(self) -> Detector uses nothing {
+  weakens "A source strong enough to paralyze the detector is reported as a weak one."
+  claim identical(result, Detector { ..self, is_low_branch_assumed: true })
+
+  Detector { ..self, is_low_branch_assumed: true }
+}
+
+// Whether the detector is paralyzable, and nobody has chosen between its two true rates.
+pub spec fn Detector.is_two_valued(self) -> Bool {
+  @paralyzable_fraction == 1.0 and not @is_low_branch_assumed
 }
 
 // Returns the rate that no reading can exceed. A non-paralyzable detector only approaches it.
@@ -83,20 +109,24 @@ pub fn Detector.max_measured_rate(self) -> F64 uses nothing {
 
 // Returns the true rate at which this detector shows `measured`.
 pub fn Detector.true_rate(self, measured: F64) -> F64 fails Refusal uses nothing {
-  claim if @paralyzable_fraction == 1.0 { fails Refusal.two_valued }
+  claim @is_two_valued() == (fails Refusal.two_valued)
   claim if succeeds { 0.0 <= measured <= @max_measured_rate() }
   claim if succeeds { result.is_finite() and result >= measured }
 
-  if @paralyzable_fraction == 1.0 { fail :two_valued }
+  @check_branch()
   if not is_amount(measured) { fail :invalid_rate(measured) }
   rate = measured + measured * @loss_at_reading(measured)
   if not rate.is_finite() { fail :too_large }
   rate
 }
 
+fn Detector.check_branch(self) fails Refusal {
+  if @paralyzable_fraction == 1.0 and not @is_low_branch_assumed { fail :two_valued }
+}
+
 // Returns how many events were lost for each one that was counted.
 fn Detector.loss_at_reading(self, measured: F64) -> F64 fails Refusal {
-  proved require is_amount(measured)
+  proved require is_amount(measured), not @is_two_valued()
   claim if succeeds { result >= 0.0 }
 
   maximum = @max_measured_rate()

@@ -77,10 +77,10 @@ test "any reading on any hybrid detector is inverted or rightly refused" (a: F64
   expect_inverted(Detector.hybrid(a.abs(), b.abs() % 1.0), c.abs())
 }
 
-const fractions: List<F64> = [5e-324, 1e-300, 1e-32, 1e-16, 1e-8, 0.01, 0.5, 0.99, 1.0 - 1e-16]
+const fractions: List<F64> = [5e-324, 1e-300, 1e-32, 1e-16, 1e-8, 0.01, 0.5, 0.99, 1.0 - 1e-16, 1.0]
 
 test "readings from zero right up to the peak are inverted, and the next one is refused" {
-  detector = Detector.hybrid(each(1e-9, 3e-4, 1.0, 49.0), each(fractions))
+  detector = Detector.hybrid(each(1e-9, 3e-4, 1.0, 49.0), each(fractions)).assume_low_branch()
   maximum = detector.max_measured_rate()
   for power in 0..=60 {
     expect_inverted(detector, maximum * 0.5.powi(power))
@@ -103,9 +103,33 @@ test "the maximum is the highest rate that the detector shows" {
 
 test "a hybrid detector's ends are the other two models" {
   expect Detector.hybrid(2e-6, each(0.0, -0.0)) == Detector.non_paralyzable(2e-6)
+  expect Detector.hybrid(2e-6, 1.0) == Detector.paralyzable(2e-6)
   expect Detector.hybrid(2e-6, 1.0).true_rate(1000.0) fails :two_valued
 }
 
 test "a paralyzable fraction outside 0 to 1 is refused" {
   expect Detector.hybrid(1e-6, each(not_amounts + [1.0 + 1e-15])) fails :paralyzable_fraction(_)
+}
+
+test "a paralyzable detector refuses every reading, even that of no events" {
+  expect Detector.paralyzable(1e-6).true_rate(each(0.0, 1.0, 3e5, 1e9)) fails :two_valued
+}
+
+test "the low branch is the lower of the two rates that give a reading" {
+  // Since 2 ln 2 exp(-2 ln 2) = ln 2 exp(-ln 2), these two rates read the same.
+  (weak, strong) = (2.0.ln() * 1e6, 4.0.ln() * 1e6)
+  detector = Detector.paralyzable(1e-6).assume_low_branch()
+  expect is_close(detector.true_rate(shown_rate(each(weak, strong), 1e-6, 1.0)), weak, 1e-14)
+}
+
+test "the paralyzable maximum is 1 / (e * dead time), where the true rate is 1 / dead time" {
+  detector = Detector.paralyzable(1e-6).assume_low_branch()
+  expect is_close(detector.max_measured_rate(), 367_879.441_171_442_3, 1e-15)
+  expect is_close(detector.true_rate(detector.max_measured_rate()), 1e6, 1e-7)
+  expect detector.true_rate(367_880.0) fails :above_maximum(_)
+}
+
+test "assuming the low branch changes nothing for the other models" {
+  detector = Detector.hybrid(1e-6, each(0.0, 0.5))
+  expect detector.assume_low_branch().true_rate(2e5) == detector.true_rate(2e5)
 }

@@ -1,0 +1,51 @@
+#!/bin/sh
+# Adds the package to a lab's program, and checks that the lab's bans stop the builds they should.
+set -e
+
+package=$PWD
+lab=$(mktemp -d)
+trap 'rm -rf "$lab"' EXIT
+cd "$lab"
+mkdir src
+cp "$package/package.stet" .
+stet add "$package" lab/deadtime
+cp package.stet unlimited
+
+# Builds a program that corrects one reading with the detector $1, under a ban on $2 if it's given.
+build() {
+  cat > src/main.stet <<END
+import lab/deadtime { Detector }
+
+fn main() { Console.print($1.true_rate(2e5).to_fixed(0)) }
+END
+  cp unlimited package.stet
+  if [ -n "$2" ]; then printf '\nlimits src/main.stet\n  nobody may use %s\n' "$2" >> package.stet; fi
+  rm -f program
+  stet build --dev -o program > log 2>&1
+}
+
+expect_rate() {
+  build "$2" "$3" || { cat log; exit 1; }
+  [ "$(./program)" = "$1" ] || { echo "$2 didn't give $1"; exit 1; }
+}
+
+expect_banned() {
+  if build "$1" "$2"; then echo "$1 was built despite the ban on $2"; exit 1; fi
+  grep -q "^src/main.stet:3:.*over-limits" log
+}
+
+low_branch='Detector.paralyzable(1e-6).assume_low_branch()'
+hybrid='Detector.hybrid(1e-6, 0.5)'
+
+expect_rate 259171 "$low_branch"
+for ban in lab/deadtime.Detector.assume_low_branch 'other opt-outs'; do
+  expect_banned "$low_branch" "$ban"
+  expect_rate 250000 'Detector.non_paralyzable(1e-6)' "$ban"
+  expect_rate 256536 "$hybrid" "$ban"
+done
+
+expect_banned "$hybrid" lab/deadtime.Detector.hybrid
+
+# Nor can a program get around the ban by setting the field itself.
+if build '(Detector { ..Detector.paralyzable(1e-6), is_low_branch_assumed: true })'; then exit 1; fi
+grep -q private-field log
