@@ -8,13 +8,20 @@
 // the number of events lost for each one counted. Solving for the loss keeps its digits when it's
 // tiny, and a loss that isn't negative can't take a correction below what was measured.
 
-import extra/dual { Elementary }
+import extra/dual { Dual, Elementary }
 
 must only panic explicitly
 
 fn loss_at_load<T: Elementary>(load: T, fraction: F64) -> T {
   non_paralyzable_loss = (1.0 - fraction) * load
   (fraction * load).expm1() * (non_paralyzable_loss + 1.0) + non_paralyzable_loss
+}
+
+// Returns how far a guess at the loss falls short of the loss that it implies, which is 0 at a
+// solution, with its derivatives by the reading and by the loss.
+fn shortfall_at(reading: F64, loss: F64, fraction: F64) -> Dual<F64, 2> {
+  [dual_reading, dual_loss] = Dual.variables([reading, loss])
+  loss_at_load(dual_reading * (dual_loss + 1.0), fraction) - dual_loss
 }
 
 // The load that gives the highest reading. It's the positive root of f x (1 + (1 - f) x) = 1.
@@ -45,14 +52,22 @@ pub fn low_branch_loss(reading: F64, fraction: F64) -> F64 {
     invariant loss >= 0.0
     decreases u64.max_value() - loss.ordered_bits()
 
-    [guess] = dual.Dual.variables([loss])
-    shortfall = loss_at_load(reading * (guess + 1.0), fraction) - guess
+    shortfall = shortfall_at(reading, loss, fraction)
     if shortfall.v <= 0.0 { return loss }
 
     // At the peak the slope vanishes, and rounding could send a step onto the high branch.
-    next = loss - shortfall.v / shortfall.d[0]
-    if not (shortfall.d[0] < 0.0 and next < peak_loss) { return peak_loss }
+    [_, slope] = shortfall.d
+    next = loss - shortfall.v / slope
+    if not (slope < 0.0 and next < peak_loss) { return peak_loss }
     if next <= loss { return loss }
     loss = next
   }
+}
+
+// Returns the derivative of the loss with respect to the reading, at a loss that solves it. It
+// grows without bound toward the peak, and is infinite once rounding reaches that.
+pub fn loss_slope(reading: F64, loss: F64, fraction: F64) -> F64 {
+  // Along the curve the shortfall stays at 0, so its two partial derivatives have to cancel.
+  [by_reading, by_loss] = shortfall_at(reading, loss, fraction).d
+  if by_loss >= 0.0 { F64.infinity() } else { -by_reading / by_loss }
 }

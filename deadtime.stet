@@ -9,12 +9,14 @@ import ./curve
 must only panic explicitly
 
 // The argument that can't describe a detector, with the value that was given.
-pub type InvalidDetector = dead_time(F64) | paralyzable_fraction(F64)
+pub type InvalidDetector = dead_time(F64) | dead_time_uncertainty(F64) | paralyzable_fraction(F64)
 
 InvalidDetector is Shown {
   fn text(self) -> Text {
     match self {
       :dead_time(value) => "the dead time must be finite and not negative, but is {value}"
+      :dead_time_uncertainty(value) =>
+        "the dead time's uncertainty must be finite and not negative, but is {value}"
       :paralyzable_fraction(value) => "the paralyzable fraction must be from 0 to 1, but is {value}"
     }
   }
@@ -38,51 +40,69 @@ Refusal is Shown {
   }
 }
 
+// A true rate, and the uncertainty that it carries over from the dead time's, to first order. That
+// leaves out counting statistics. It grows without bound toward the maximum, and may be infinite.
+pub data Estimate { rate: F64, uncertainty: F64 }
+
 pub type Detector {
   pub readonly dead_time: F64,
-  pub readonly paralyzable_fraction: F64,  // 0 is non-paralyzable, and 1 is paralyzable.
+  pub readonly dead_time_uncertainty: F64,  // This is a time, and not a share of the dead time.
+  pub readonly paralyzable_fraction: F64,   // 0 is non-paralyzable, and 1 is paralyzable.
   pub readonly is_low_branch_assumed: Bool,
 }
-  claim is_amount(@dead_time) and 0.0 <= @paralyzable_fraction <= 1.0
+  claim is_amount(@dead_time) and is_amount(@dead_time_uncertainty)
+  claim 0.0 <= @paralyzable_fraction <= 1.0
 
 // A detector that ignores the events that arrive while it's dead.
-pub fn Detector.non_paralyzable(dead_time: F64) -> Detector fails InvalidDetector uses nothing {
+pub fn Detector.non_paralyzable(dead_time: F64, dead_time_uncertainty: F64 = 0.0) -> Detector
+    fails InvalidDetector uses nothing {
   claim if succeeds {
     result.dead_time == dead_time and result.paralyzable_fraction == 0.0
   }
 
-  checked_detector(dead_time, 0.0)
+  checked_detector(dead_time, dead_time_uncertainty, 0.0)
 }
 
 // A detector whose dead time starts again with every event. It refuses to correct any reading
 // unless the caller uses `assume_low_branch`.
-pub fn Detector.paralyzable(dead_time: F64) -> Detector fails InvalidDetector uses nothing {
+pub fn Detector.paralyzable(dead_time: F64, dead_time_uncertainty: F64 = 0.0) -> Detector
+    fails InvalidDetector uses nothing {
   claim if succeeds { result.dead_time == dead_time and result.is_two_valued() }
 
-  checked_detector(dead_time, 1.0)
+  checked_detector(dead_time, dead_time_uncertainty, 1.0)
 }
 
 // A detector with a dead time of which only a fraction is paralyzable. Its readings also peak and
 // then fall, and the true rate that it gives is the one below that peak. A fraction of 1 is the
 // paralyzable model, and is refused like it.
-pub fn Detector.hybrid(dead_time: F64, paralyzable_fraction: F64) -> Detector fails InvalidDetector
-    uses nothing {
+pub fn Detector.hybrid(
+  dead_time: F64,
+  dead_time_uncertainty: F64,
+  paralyzable_fraction: F64,
+) -> Detector fails InvalidDetector uses nothing {
   claim if succeeds {
     result.dead_time == dead_time and result.paralyzable_fraction == paralyzable_fraction
   }
 
   claim if succeeds and paralyzable_fraction == 1.0 { result.is_two_valued() }
 
-  checked_detector(dead_time, paralyzable_fraction)
+  checked_detector(dead_time, dead_time_uncertainty, paralyzable_fraction)
 }
 
-fn checked_detector(dead_time: F64, paralyzable_fraction: F64) -> Detector fails InvalidDetector {
+fn checked_detector(
+  dead_time: F64,
+  dead_time_uncertainty: F64,
+  paralyzable_fraction: F64,
+) -> Detector fails InvalidDetector {
   claim succeeds
-    == (dead_time.is_finite() and dead_time >= 0.0 and 0.0 <= paralyzable_fraction <= 1.0)
+    == (0.0 <= dead_time < F64.infinity()
+      and 0.0 <= dead_time_uncertainty < F64.infinity()
+      and 0.0 <= paralyzable_fraction <= 1.0)
 
   if not is_amount(dead_time) { fail :dead_time(dead_time) }
+  if not is_amount(dead_time_uncertainty) { fail :dead_time_uncertainty(dead_time_uncertainty) }
   if not (0.0 <= paralyzable_fraction <= 1.0) { fail :paralyzable_fraction(paralyzable_fraction) }
-  Detector { dead_time, paralyzable_fraction, is_low_branch_assumed: false }
+  Detector { dead_time, dead_time_uncertainty, paralyzable_fraction, is_low_branch_assumed: false }
 }
 
 // Returns this detector, set to take the lower of the two true rates that give a paralyzable
@@ -108,16 +128,26 @@ pub fn Detector.max_measured_rate(self) -> F64 uses nothing {
 }
 
 // Returns the true rate at which this detector shows `measured`.
-pub fn Detector.true_rate(self, measured: F64) -> F64 fails Refusal uses nothing {
+pub fn Detector.true_rate(self, measured: F64) -> Estimate fails Refusal uses nothing {
   claim @is_two_valued() == (fails Refusal.two_valued)
   claim if succeeds { 0.0 <= measured <= @max_measured_rate() }
-  claim if succeeds { result.is_finite() and result >= measured }
+  claim if succeeds { result.rate.is_finite() and result.rate >= measured }
 
   @check_branch()
   if not is_amount(measured) { fail :invalid_rate(measured) }
-  rate = measured + measured * @loss_at_reading(measured)
+  loss = @loss_at_reading(measured)
+  rate = measured + measured * loss
   if not rate.is_finite() { fail :too_large }
-  rate
+  Estimate { rate, uncertainty: @rate_uncertainty(measured, loss) }
+}
+
+// The true rate is measured * (1 + loss), and the loss depends on measured * dead time.
+fn Detector.rate_uncertainty(self, measured: F64, loss: F64) -> F64 {
+  // An exact dead time carries over nothing, even where the slope is infinite.
+  if @dead_time_uncertainty == 0.0 { return 0.0 }
+  slope = curve.loss_slope(measured * @dead_time, loss, @paralyzable_fraction)
+  if not slope.is_finite() { return slope }  // The product below could round to 0 times infinity.
+  measured * (slope * (measured * @dead_time_uncertainty))
 }
 
 fn Detector.check_branch(self) fails Refusal {

@@ -5,7 +5,7 @@ fn is_close(actual: F64, expected: F64, relative: F64) -> Bool {
 }
 
 test "a non-paralyzable detector that's dead for a fifth of the time misses a fifth" {
-  expect is_close(Detector.non_paralyzable(2e-6).true_rate(100_000.0), 125_000.0, 1e-15)
+  expect is_close(Detector.non_paralyzable(2e-6).true_rate(100_000.0).rate, 125_000.0, 1e-15)
 }
 
 test "a non-paralyzable detector refuses its maximum and above, and takes anything below" {
@@ -15,13 +15,13 @@ test "a non-paralyzable detector refuses its maximum and above, and takes anythi
   expect detector.max_measured_rate() == maximum
   expect detector.true_rate(maximum) fails :above_maximum(_)
   expect detector.true_rate(maximum * 2.0) fails :above_maximum(_)
-  expect detector.true_rate(maximum.nextafter(0.0)) > maximum * 1e15
+  expect detector.true_rate(maximum.nextafter(0.0)).rate > maximum * 1e15
 }
 
 test "with no dead time, nothing is lost" {
   detector = Detector.non_paralyzable(each(0.0, -0.0))
   measured = each(0.0, 12.5, F64.max_value())
-  expect detector.true_rate(measured) == measured
+  expect detector.true_rate(measured).rate == measured
 }
 
 test "a dead time or a rate that's negative or not finite is refused" {
@@ -48,7 +48,7 @@ fn is_rising(rate: F64, dead_time: F64, fraction: F64) -> Bool {
 
 // Checks that a reading is either refused for a true reason, or gets the low rate that produces it.
 fn expect_inverted(detector: Detector, measured: F64) {
-  rate = detector.true_rate(measured) catch refusal {
+  Estimate { rate, uncertainty } = detector.true_rate(measured) catch refusal {
     match refusal {
       :above_maximum(maximum) => expect measured >= maximum
       :too_large => expect measured > 1e100
@@ -61,6 +61,7 @@ fn expect_inverted(detector: Detector, measured: F64) {
   (dead_time, fraction) = (detector.dead_time, detector.paralyzable_fraction)
   expect is_close(shown_rate(rate, dead_time, fraction), measured, 1e-14)
   expect is_rising(rate * (1.0 - 1e-14), dead_time, fraction)
+  expect uncertainty >= 0.0
 }
 
 type Share = u16 where it < 1000
@@ -69,25 +70,26 @@ test "a hybrid detector recovers the rate that produced a reading" (percent: u8,
   fraction = F64(percent % 100) / 100.0
   rate = F64(share) * 1e3  // This is below 1 / dead time, and no curve peaks before that.
   measured = shown_rate(rate, 1e-6, fraction)
-  expect is_close(Detector.hybrid(1e-6, fraction).true_rate(measured), rate, 1e-12)
+  expect is_close(Detector.hybrid(1e-6, 0.0, fraction).true_rate(measured).rate, rate, 1e-12)
 }
 
 test "any reading on any hybrid detector is inverted or rightly refused" (a: F64, b: F64, c: F64) {
   if not (a.is_finite() and b.is_finite() and c.is_finite()) { return }
-  expect_inverted(Detector.hybrid(a.abs(), b.abs() % 1.0), c.abs())
+  expect_inverted(Detector.hybrid(a.abs(), a.abs() / 10.0, b.abs() % 1.0), c.abs())
 }
 
 const fractions: List<F64> = [5e-324, 1e-300, 1e-32, 1e-16, 1e-8, 0.01, 0.5, 0.99, 1.0 - 1e-16, 1.0]
 
 test "readings from zero right up to the peak are inverted, and the next one is refused" {
-  detector = Detector.hybrid(each(1e-9, 3e-4, 1.0, 49.0), each(fractions)).assume_low_branch()
+  detector =
+    Detector.hybrid(each(1e-9, 3e-4, 1.0, 49.0, 1e200), 1e-200, each(fractions)).assume_low_branch()
   maximum = detector.max_measured_rate()
   for power in 0..=60 {
     expect_inverted(detector, maximum * 0.5.powi(power))
     expect_inverted(detector, maximum * (1.0 - 0.5.powi(power)))
   }
 
-  expect detector.true_rate(maximum) > maximum
+  expect detector.true_rate(maximum).rate > maximum
   expect detector.true_rate(maximum.nextafter(F64.infinity())) fails :above_maximum(_)
 }
 
@@ -98,17 +100,19 @@ test "the maximum is the highest rate that the detector shows" {
     highest = max(highest, shown_rate(F64(step) * 50.0, 2e-6, fraction))
   }
 
-  expect is_close(Detector.hybrid(2e-6, fraction).max_measured_rate(), highest, 1e-8)
+  expect is_close(Detector.hybrid(2e-6, 0.0, fraction).max_measured_rate(), highest, 1e-8)
 }
 
 test "a hybrid detector's ends are the other two models" {
-  expect Detector.hybrid(2e-6, each(0.0, -0.0)) == Detector.non_paralyzable(2e-6)
-  expect Detector.hybrid(2e-6, 1.0) == Detector.paralyzable(2e-6)
-  expect Detector.hybrid(2e-6, 1.0).true_rate(1000.0) fails :two_valued
+  expect Detector.hybrid(2e-6, 0.0, each(0.0, -0.0)) == Detector.non_paralyzable(2e-6)
+  expect Detector.hybrid(2e-6, 0.0, 1.0) == Detector.paralyzable(2e-6)
+  expect Detector.hybrid(2e-6, 0.0, 1.0).true_rate(1000.0) fails :two_valued
 }
 
 test "a paralyzable fraction outside 0 to 1 is refused" {
-  expect Detector.hybrid(1e-6, each(not_amounts + [1.0 + 1e-15])) fails :paralyzable_fraction(_)
+  expect Detector.hybrid(1e-6, 0.0, each(not_amounts + [1.0 + 1e-15])) fails :paralyzable_fraction(
+    _
+  )
 }
 
 test "a paralyzable detector refuses every reading, even that of no events" {
@@ -119,17 +123,64 @@ test "the low branch is the lower of the two rates that give a reading" {
   // Since 2 ln 2 exp(-2 ln 2) = ln 2 exp(-ln 2), these two rates read the same.
   (weak, strong) = (2.0.ln() * 1e6, 4.0.ln() * 1e6)
   detector = Detector.paralyzable(1e-6).assume_low_branch()
-  expect is_close(detector.true_rate(shown_rate(each(weak, strong), 1e-6, 1.0)), weak, 1e-14)
+  expect is_close(detector.true_rate(shown_rate(each(weak, strong), 1e-6, 1.0)).rate, weak, 1e-14)
 }
 
 test "the paralyzable maximum is 1 / (e * dead time), where the true rate is 1 / dead time" {
   detector = Detector.paralyzable(1e-6).assume_low_branch()
   expect is_close(detector.max_measured_rate(), 367_879.441_171_442_3, 1e-15)
-  expect is_close(detector.true_rate(detector.max_measured_rate()), 1e6, 1e-7)
+  expect is_close(detector.true_rate(detector.max_measured_rate()).rate, 1e6, 1e-7)
   expect detector.true_rate(367_880.0) fails :above_maximum(_)
 }
 
 test "assuming the low branch changes nothing for the other models" {
-  detector = Detector.hybrid(1e-6, each(0.0, 0.5))
+  detector = Detector.hybrid(1e-6, 0.0, each(0.0, 0.5))
   expect detector.assume_low_branch().true_rate(2e5) == detector.true_rate(2e5)
+}
+
+test "the non-paralyzable uncertainty is the true rate squared times the dead time's" {
+  estimate = Detector.non_paralyzable(2e-6, 1e-8).true_rate(100_000.0)
+  expect is_close(estimate.uncertainty, 125_000.0 * 125_000.0 * 1e-8, 1e-14)
+}
+
+fn low_rate(measured: F64, dead_time: F64, fraction: F64) -> F64 {
+  Detector.hybrid(dead_time, 0.0, fraction).assume_low_branch().true_rate(measured).rate
+}
+
+test "the uncertainty is how far the rate moves with the dead time" (percent: u8, share: Share) {
+  fraction = F64(percent % 101) / 100.0
+  detector = Detector.hybrid(1e-6, 1e-12, fraction).assume_low_branch()
+  measured = detector.max_measured_rate() * F64(share) / 1000.0
+  spread = low_rate(measured, 1e-6 + 1e-12, fraction) - low_rate(measured, 1e-6 - 1e-12, fraction)
+  expect is_close(detector.true_rate(measured).uncertainty, spread / 2.0, 1e-5)
+}
+
+test "at the peak, the uncertainty dwarfs the rate unless the dead time is exact" {
+  fraction = each(0.01, 0.3, 0.5, 0.9)
+  (uncertain, exact) = (Detector.hybrid(1e-6, 1e-8, fraction), Detector.hybrid(1e-6, 0.0, fraction))
+  estimate = uncertain.true_rate(uncertain.max_measured_rate())
+  expect estimate.uncertainty > 1e4 * estimate.rate
+  expect exact.true_rate(exact.max_measured_rate()).uncertainty == 0.0
+}
+
+test "an uncertainty that's negative or not finite is refused" {
+  expect Detector.hybrid(1e-6, each(not_amounts), 0.5) fails :dead_time_uncertainty(_)
+}
+
+// Each row is a fraction, a reading, its true rate and that rate's uncertainty, for a dead time of
+// 2e-6 with an uncertainty of 5e-8. They were worked out to 50 digits with Python's mpmath.
+const references: List<(F64, F64, F64, F64)> = [
+  (0.001, 450000.0, 4941487.208213692, 1381413.6076377798),
+  (0.25, 10.0, 10.000200004875134, 5.000243760094152e-06),
+  (0.25, 100000.0, 126813.14194718294, 911.0731957560088),
+  (0.5, 200000.0, 471909.8959263093, 45064.47963801157),
+  (0.9, 150000.0, 244148.93631314527, 5771.791629862888),
+  (1.0, 180000.0, 403042.1579854088, 41884.95168062042),
+]
+
+test "rates and uncertainties match a high-precision reference" {
+  (fraction, measured, rate, uncertainty) = each(references)
+  estimate = Detector.hybrid(2e-6, 5e-8, fraction).assume_low_branch().true_rate(measured)
+  expect is_close(estimate.rate, rate, 1e-14)
+  expect is_close(estimate.uncertainty, uncertainty, 1e-13)
 }

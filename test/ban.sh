@@ -16,7 +16,7 @@ build() {
   cat > src/main.stet <<END
 import lab/deadtime { Detector }
 
-fn main() { Console.print($1.true_rate(2e5).to_fixed(0)) }
+fn main() { Console.print($1.true_rate(2e5).rate.to_fixed(0)) }
 END
   cp unlimited package.stet
   if [ -n "$2" ]; then printf '\nlimits src/main.stet\n  nobody may use %s\n' "$2" >> package.stet; fi
@@ -35,7 +35,7 @@ expect_banned() {
 }
 
 low_branch='Detector.paralyzable(1e-6).assume_low_branch()'
-hybrid='Detector.hybrid(1e-6, 0.5)'
+hybrid='Detector.hybrid(1e-6, 1e-8, 0.5)'
 
 expect_rate 259171 "$low_branch"
 for ban in lab/deadtime.Detector.assume_low_branch 'other opt-outs'; do
