@@ -26,6 +26,8 @@ InvalidDetector is Shown {
 pub type Refusal =
   | two_valued
   | invalid_rate(F64)
+  | invalid_interval(F64)
+  | negative_tally(Int)
   | above_maximum(F64)  // This holds the detector's maximum.
   | too_large
 
@@ -34,10 +36,19 @@ Refusal is Shown {
     match self {
       :two_valued => "a paralyzable detector gives the same reading at two true rates"
       :invalid_rate(rate) => "a measured rate must be finite and not negative, but is {rate}"
+      :invalid_interval(interval) => "the interval must be finite and above 0, but is {interval}"
+      :negative_tally(tally) => "a tally can't be negative, but is {tally}"
       :above_maximum(maximum) => "no true rate gives this reading: the model's maximum is {maximum}"
       :too_large => "the result is too large to represent"
     }
   }
+}
+
+// The first tally in a list that couldn't be corrected. The index starts at 0.
+pub data RefusedTally { index: Size, reason: Refusal }
+
+RefusedTally is Shown {
+  fn text(self) -> Text { "the tally at index {@index} was refused: {@reason}" }
 }
 
 // A true rate, and the uncertainty that it carries over from the dead time's, to first order. That
@@ -139,6 +150,50 @@ pub fn Detector.true_rate(self, measured: F64) -> Estimate fails Refusal uses no
   rate = measured + measured * loss
   if not rate.is_finite() { fail :too_large }
   Estimate { rate, uncertainty: @rate_uncertainty(measured, loss) }
+}
+
+// Corrects the tallies of intervals that each lasted `interval`, dead time included. Each result is
+// rounded to the nearest whole number. One tally that's refused fails the whole list.
+pub fn Detector.true_tallies(self, tallies: [Int], interval: F64) -> List<Int>
+    fails Refusal | RefusedTally uses nothing {
+  claim if @is_two_valued() { fails Refusal.two_valued }
+  claim if succeeds { result.size == tallies.size }
+  claim if succeeds {
+    every i, tally in tallies { result[i] >= tally }
+  }
+
+  claim if succeeds {
+    every tally in tallies { F64(tally) / interval <= @max_measured_rate() }
+  }
+
+  claim if succeeds {
+    every i, tally in tallies { result[i] == @true_tally(tally, interval) }
+  }
+
+  @check_branch()
+  if not (interval.is_finite() and interval > 0.0) { fail Refusal.invalid_interval(interval) }
+
+  var corrected = List<Int>()
+  for index, tally in tallies {
+    corrected.push(@true_tally(tally, interval) catch reason {
+      fail RefusedTally { index, reason }
+    })
+  }
+
+  corrected
+}
+
+fn Detector.true_tally(self, tally: Int, interval: F64) -> Int fails Refusal {
+  proved require interval > 0.0, not @is_two_valued()
+  claim if succeeds { result >= tally }
+
+  if tally < 0 { fail :negative_tally(tally) }
+  measured = F64(tally) / interval
+  if not measured.is_finite() { fail :too_large }
+
+  // Only the lost events pass through a float, which couldn't hold every tally exactly.
+  lost = (F64(tally) * @loss_at_reading(measured)).round().to_int() else fail :too_large
+  tally.checked_add(lost) else fail :too_large
 }
 
 // The true rate is measured * (1 + loss), and the loss depends on measured * dead time.

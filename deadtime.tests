@@ -52,7 +52,7 @@ fn expect_inverted(detector: Detector, measured: F64) {
     match refusal {
       :above_maximum(maximum) => expect measured >= maximum
       :too_large => expect measured > 1e100
-      :two_valued | :invalid_rate(_) => panic("{measured} was refused: {refusal}")
+      else => panic("{measured} was refused: {refusal}")
     }
 
     return
@@ -183,4 +183,61 @@ test "rates and uncertainties match a high-precision reference" {
   estimate = Detector.hybrid(2e-6, 5e-8, fraction).assume_low_branch().true_rate(measured)
   expect is_close(estimate.rate, rate, 1e-14)
   expect is_close(estimate.uncertainty, uncertainty, 1e-13)
+}
+
+test "tallies are corrected in order, to the nearest whole number" {
+  // The exact corrections are 111.1, 0, 1000, 1.001, 428.6 and 111.1.
+  corrected = Detector.non_paralyzable(1e-4).true_tallies([100, 0, 500, 1, 300, 100], 0.1)
+  expect corrected == [111, 0, 1000, 1, 429, 111]
+  expect Detector.non_paralyzable(1e-4).true_tallies([], 0.1).is_empty()
+}
+
+test "each corrected tally is its true rate times the interval" (percent: u8, tallies: List<u16>) {
+  fraction = F64(percent % 101) / 100.0
+  detector = Detector.hybrid(1e-6, 0.0, fraction).assume_low_branch()
+  corrected = detector.true_tallies(tallies.map(tally => Int(tally)), 0.2)
+  expect corrected.size == tallies.size
+  for i, tally in tallies {
+    exact = detector.true_rate(F64(tally) / 0.2).rate * 0.2
+    expect F64(corrected[i]).is_near(exact, 0.5 + 1e-9)
+  }
+}
+
+test "a paralyzable detector's tallies need the low-branch call, even if there are none" {
+  detector = Detector.paralyzable(1e-6)
+  expect detector.true_tallies([], 1.0) fails Refusal.two_valued
+  expect detector.true_tallies([200_000], 1.0) fails Refusal.two_valued
+  expect detector.assume_low_branch().true_tallies([200_000], 1.0) == [259_171]
+}
+
+test "the first tally that's refused fails the list, and is named" {
+  detector = Detector.hybrid(1e-3, 1e-5, 0.5)
+  expect detector.true_tallies([5, 411, 412, -1], 1.0) fails RefusedTally {
+    index: 2,
+    reason: :above_maximum(_),
+  }
+
+  expect detector.true_tallies([5, -1, 412], 1.0) fails RefusedTally {
+    index: 1,
+    reason: :negative_tally(-1),
+  }
+}
+
+test "an interval that isn't finite and above 0 is refused" {
+  interval = each(not_amounts + [0.0, -0.0])
+  expect Detector.non_paralyzable(1e-6).true_tallies([1], interval) fails Refusal.invalid_interval(
+    _
+  )
+}
+
+test "a tally that no float can hold keeps every count" {
+  tallies: List<Int> = [(1 << 53) + 1, Int.max_value()]
+  detector = Detector.hybrid(each(0.0, 1e-40), 0.0, each(0.0, 0.5))
+  expect detector.true_tallies(tallies, 1.0) == tallies
+}
+
+test "a tally whose rate or correction overflows is refused" {
+  (dead_time, interval) = each((1e-20, 1.0), (1e-19, 1.0), (0.0, 1e-300))
+  expect Detector.non_paralyzable(dead_time)
+    .true_tallies([Int.max_value()], interval) fails RefusedTally { index: 0, reason: :too_large }
 }
