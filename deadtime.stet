@@ -8,6 +8,12 @@ import ./curve
 
 must only panic explicitly
 
+// A non-paralyzable detector is saturated when measured * dead time is 1. But 10 counts in 1e-5
+// with a dead time of 1e-6 come to just under 1 in floats, and would be corrected to 9e16. The two
+// times, their division and their product each round by up to half an epsilon, and this allows
+// twice that.
+const saturated_reading = 1.0 - 4.0 * F64.epsilon()
+
 // The argument that can't describe a detector, with the value that was given.
 pub type InvalidDetector = dead_time(F64) | dead_time_uncertainty(F64) | paralyzable_fraction(F64)
 
@@ -219,8 +225,8 @@ fn Detector.loss_at_reading(self, measured: F64) -> F64 fails Refusal {
   reading = measured * @dead_time
   if @paralyzable_fraction > 0.0 { return curve.low_branch_loss(reading, @paralyzable_fraction) }
 
-  // Here only an infinite rate would reach the maximum. The two tests can differ by a rounding.
-  if measured == maximum or reading >= 1.0 { fail :above_maximum(maximum) }
+  // Here only an infinite rate would reach the maximum.
+  if reading >= saturated_reading { fail :above_maximum(maximum) }
   reading / (1.0 - reading)
 }
 

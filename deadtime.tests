@@ -8,14 +8,15 @@ test "a non-paralyzable detector that's dead for a fifth of the time misses a fi
   expect is_close(Detector.non_paralyzable(2e-6).true_rate(100_000.0).rate, 125_000.0, 1e-15)
 }
 
-test "a non-paralyzable detector refuses its maximum and above, and takes anything below" {
+test "a non-paralyzable detector refuses its maximum and above, and takes what's just below" {
   dead_time = each(1e-9, 2e-6, 1.0, 49.0)
   detector = Detector.non_paralyzable(dead_time)
   maximum = 1.0 / dead_time
   expect detector.max_measured_rate() == maximum
   expect detector.true_rate(maximum) fails :above_maximum(_)
   expect detector.true_rate(maximum * 2.0) fails :above_maximum(_)
-  expect detector.true_rate(maximum.nextafter(0.0)).rate > maximum * 1e15
+  expect detector.true_rate(maximum.nextafter(0.0)) fails :above_maximum(_)
+  expect detector.true_rate(maximum * (1.0 - 2e-15)).rate > maximum * 4e14
 }
 
 test "with no dead time, nothing is lost" {
@@ -50,7 +51,11 @@ fn is_rising(rate: F64, dead_time: F64, fraction: F64) -> Bool {
 fn expect_inverted(detector: Detector, measured: F64) {
   Estimate { rate, uncertainty } = detector.true_rate(measured) catch refusal {
     match refusal {
-      :above_maximum(maximum) => expect measured >= maximum
+      :above_maximum(maximum) => if detector.paralyzable_fraction == 0.0 {
+        expect measured >= maximum * (1.0 - 2e-15)
+      } else {
+        expect measured > maximum
+      }
       :too_large => expect measured > 1e100
       else => panic("{measured} was refused: {refusal}")
     }
@@ -240,4 +245,16 @@ test "a tally whose rate or correction overflows is refused" {
   (dead_time, interval) = each((1e-20, 1.0), (1e-19, 1.0), (0.0, 1e-300))
   expect Detector.non_paralyzable(dead_time)
     .true_tallies([Int.max_value()], interval) fails RefusedTally { index: 0, reason: :too_large }
+}
+
+test "a saturated interval is refused, however its decimal times round" {
+  (digits, exponent, tally) = (each(1, 3, 7, 25), each(-9, -7, -6, -4), each(1, 10, 33, 1000))
+  detector = Detector.non_paralyzable(F64.from_decimal(digits, exponent))
+  interval = F64.from_decimal(digits * tally, exponent)
+  expect detector.true_tallies([tally], interval) fails RefusedTally {
+    index: 0,
+    reason: :above_maximum(_),
+  }
+
+  expect detector.true_tallies([tally - 1], interval) == [tally * (tally - 1)]
 }
