@@ -11,3 +11,13 @@
 4. The uncertainty that I get is how far the true rate moves with my dead time's uncertainty.
 5. A corrected tally is a whole number, and is never below the tally that I measured.
 6. My corrected list has the same length and order as the list that I gave.
+
+## Other rules
+- A non-paralyzable reading at the maximum, or within 4 epsilons (about 9 parts in 10^16) below it, is refused as `:above_maximum`. Rounding can't tell it from a saturated detector. The other models accept their maximum.
+- Near the maximum the uncertainty grows without bound, and may be infinite. It's 0 whenever the dead time's is.
+- A dead time of 0 is allowed, and loses nothing.
+- `:two_valued` comes before any other refusal, even for a reading of 0, an empty list or a dead time of 0.
+- A rate, a tally, a dead time or an uncertainty that's negative or not finite is refused, and so is an interval that isn't finite and above 0.
+- A rate that doesn't fit in an F64, or a corrected tally that doesn't fit in an Int, is refused as `:too_large`.
+- Each tally is rounded by itself, with halves going up, and no remainder is carried to the next. So a list of small tallies can add up to less than their total's correction.
+- The first tally that's refused fails the whole list.
