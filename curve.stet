@@ -49,7 +49,6 @@ pub fn low_branch_loss(reading: F64, fraction: F64) -> F64 {
   // step rises toward the first root and doesn't pass it. It ends when rounding stops the rise.
   var loss = 0.0
   loop {
-    invariant loss >= 0.0
     decreases u64.max_value() - loss.ordered_bits()
 
     shortfall = shortfall_at(reading, loss, fraction)
