@@ -30,7 +30,7 @@ fn peak_load(fraction: F64) -> F64 {
 }
 
 // Returns the highest reading. With a fraction of 0 there's no peak, and this is the curve's limit.
-pub fn max_reading(fraction: F64) -> F64 {
+internal fn max_reading(fraction: F64) -> F64 {
   if fraction == 0.0 { return 1.0 }
   load = peak_load(fraction)
   load / (1.0 + loss_at_load(load, fraction))
@@ -38,7 +38,7 @@ pub fn max_reading(fraction: F64) -> F64 {
 
 // Returns the loss at the lower of the two loads that give this reading. The fraction has to be
 // above 0. A reading that was rounded to just above the peak gets the peak's loss.
-pub fn low_branch_loss(reading: F64, fraction: F64) -> F64 {
+internal fn low_branch_loss(reading: F64, fraction: F64) -> F64 {
   claim terminates
   claim result >= 0.0
 
@@ -65,7 +65,7 @@ pub fn low_branch_loss(reading: F64, fraction: F64) -> F64 {
 
 // Returns the derivative of the loss with respect to the reading, at a loss that solves it. It
 // grows without bound toward the peak, and is infinite once rounding reaches that.
-pub fn loss_slope(reading: F64, loss: F64, fraction: F64) -> F64 {
+internal fn loss_slope(reading: F64, loss: F64, fraction: F64) -> F64 {
   // Along the curve the shortfall stays at 0, so its two partial derivatives have to cancel.
   [by_reading, by_loss] = shortfall_at(reading, loss, fraction).d
   if by_loss >= 0.0 { F64.infinity() } else { -by_reading / by_loss }

@@ -8,6 +8,9 @@ import ./curve
 
 must only panic explicitly
 
+// The solver has one caller, which can't be given a detector that's still two-valued.
+claim never uses curve.low_branch_loss except [Detector.loss_at_reading]
+
 // A non-paralyzable detector is saturated when measured * dead time is 1. But 10 counts in 1e-5
 // with a dead time of 1e-6 come to just under 1 in floats, and would be corrected to 9e16. The two
 // times, their division and their product each round by up to half an epsilon, and this allows

@@ -49,3 +49,25 @@ expect_banned "$hybrid" lab/deadtime.Detector.hybrid
 # Nor can a program get around the ban by setting the field itself.
 if build '(Detector { ..Detector.paralyzable(1e-6), is_low_branch_assumed: true })'; then exit 1; fi
 grep -q private-field log
+
+# Building a record takes every field, but assigning takes only this one.
+cat > src/main.stet <<END
+import lab/deadtime { Detector }
+
+fn main() {
+  var detector = Detector.paralyzable(1e-6)
+  detector.is_low_branch_assumed = true
+  Console.print(detector.true_rate(2e5).rate.to_fixed(0))
+}
+END
+if stet check > log 2>&1; then echo "a program can assign to is_low_branch_assumed"; exit 1; fi
+grep -q '^src/main.stet:5:.*private-field' log
+
+# Nor can it call the solver.
+cat > src/main.stet <<END
+import lab/deadtime/curve
+
+fn main() { Console.print(curve.low_branch_loss(0.2, 1.0).to_fixed(3)) }
+END
+if stet check > log 2>&1; then echo "a program can call the solver"; exit 1; fi
+grep -q '^src/main.stet:3:.*not-listed' log

@@ -1,0 +1,27 @@
+deadtime.stet
+pub type InvalidDetector = dead_time(F64) | dead_time_uncertainty(F64) | paralyzable_fraction(F64)
+InvalidDetector is Shown
+pub type Refusal =
+  | two_valued
+  | invalid_rate(F64)
+  | invalid_interval(F64)
+  | negative_tally(Int)
+  | above_maximum(F64)
+  | too_large
+Refusal is Shown
+pub data RefusedTally { index: Size, reason: Refusal }
+RefusedTally is Shown
+pub data Estimate { rate: F64, uncertainty: F64 }
+pub type Detector {
+  pub readonly dead_time: F64,
+  pub readonly dead_time_uncertainty: F64,
+  pub readonly paralyzable_fraction: F64,
+  pub readonly is_low_branch_assumed: Bool,
+}
+pub fn Detector.non_paralyzable(dead_time: F64, dead_time_uncertainty: F64 = 0.0) -> Detector fails InvalidDetector
+pub fn Detector.paralyzable(dead_time: F64, dead_time_uncertainty: F64 = 0.0) -> Detector fails InvalidDetector
+pub fn Detector.hybrid(dead_time: F64, dead_time_uncertainty: F64, paralyzable_fraction: F64) -> Detector fails InvalidDetector
+pub restricted fn Detector.assume_low_branch(self) -> Detector weakens "A source strong enough to paralyze the detector is reported as a weak one."
+pub fn Detector.max_measured_rate(self) -> F64
+pub fn Detector.true_rate(self, measured: F64) -> Estimate fails Refusal
+pub fn Detector.true_tallies(self, tallies: [Int], interval: F64) -> List<Int> fails Refusal | RefusedTally
