@@ -20,4 +20,5 @@
 - A rate, a tally, a dead time or an uncertainty that's negative or not finite is refused, and so is an interval that isn't finite and above 0.
 - A rate that doesn't fit in an F64, or a corrected tally that doesn't fit in an Int, is refused as `:too_large`.
 - Each tally is rounded by itself, with halves going up, and no remainder is carried to the next. So a list of small tallies can add up to less than their total's correction.
+- A correction that rounding can't tell from a half counts as a half, so times such as 0.1 and 0.3 act as their decimals would. That's one that's short by up to 4 epsilons of the lost events times (true rate / measured rate). Where that would be a quarter of a count or more, as at 3 × 10^14 lost events or very near saturation, no allowance is made, and the last digits of the tally aren't certain.
 - The first tally that's refused fails the whole list.

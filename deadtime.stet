@@ -11,11 +11,14 @@ must only panic explicitly
 // The solver has one caller, which can't be given a detector that's still two-valued.
 claim never uses curve.low_branch_loss except [Detector.loss_at_reading]
 
-// A non-paralyzable detector is saturated when measured * dead time is 1. But 10 counts in 1e-5
-// with a dead time of 1e-6 come to just under 1 in floats, and would be corrected to 9e16. The two
+// How far rounding may have moved a reading, measured * dead time, as a share of it. A tally's two
 // times, their division and their product each round by up to half an epsilon, and this allows
 // twice that.
-const saturated_reading = 1.0 - 4.0 * F64.epsilon()
+const reading_error = 4.0 * F64.epsilon()
+
+// A non-paralyzable detector is saturated when its reading is 1. But 10 counts in 1e-5 with a dead
+// time of 1e-6 come to just under 1 in floats, and would be corrected to 9e16.
+const saturated_reading = 1.0 - reading_error
 
 // The argument that can't describe a detector, with the value that was given.
 pub type InvalidDetector = dead_time(F64) | dead_time_uncertainty(F64) | paralyzable_fraction(F64)
@@ -201,8 +204,21 @@ fn Detector.true_tally(self, tally: Int, interval: F64) -> Int fails Refusal {
   if not measured.is_finite() { fail :too_large }
 
   // Only the lost events pass through a float, which couldn't hold every tally exactly.
-  lost = (F64(tally) * @loss_at_reading(measured)).round().to_int() else fail :too_large
+  lost = lost_events(tally, @loss_at_reading(measured)).to_int() else fail :too_large
   tally.checked_add(lost) else fail :too_large
+}
+
+// Returns the whole number nearest to tally * loss, with halves going up.
+fn lost_events(tally: Int, loss: F64) -> F64 {
+  lost = F64(tally) * loss
+
+  // A true half can come out just short of one, so whatever rounding can't tell from a half counts
+  // as one. The reading's error grows by 1 + loss on its way here. Once it reaches a quarter, a
+  // half can't be told from a whole number either, and allowing for it would only bias the result.
+  error = lost * (1.0 + loss) * reading_error
+  half = if error < 0.25 { 0.5 - error } else { 0.5 }
+  whole = lost.floor()
+  if lost - whole >= half { whole + 1.0 } else { whole }
 }
 
 // The true rate is measured * (1 + loss), and the loss depends on measured * dead time.
