@@ -79,9 +79,8 @@ pub type Detector {
 // A detector that ignores the events that arrive while it's dead.
 pub fn Detector.non_paralyzable(dead_time: F64, dead_time_uncertainty: F64 = 0.0) -> Detector
     fails InvalidDetector uses nothing {
-  claim if succeeds {
-    result.dead_time == dead_time and result.paralyzable_fraction == 0.0
-  }
+  claim succeeds == is_possible(dead_time, dead_time_uncertainty, 0.0)
+  claim if succeeds { result.is_as_given(dead_time, dead_time_uncertainty, 0.0) }
 
   checked_detector(dead_time, dead_time_uncertainty, 0.0)
 }
@@ -90,7 +89,9 @@ pub fn Detector.non_paralyzable(dead_time: F64, dead_time_uncertainty: F64 = 0.0
 // unless the caller uses `assume_low_branch`.
 pub fn Detector.paralyzable(dead_time: F64, dead_time_uncertainty: F64 = 0.0) -> Detector
     fails InvalidDetector uses nothing {
-  claim if succeeds { result.dead_time == dead_time and result.is_two_valued() }
+  claim succeeds == is_possible(dead_time, dead_time_uncertainty, 1.0)
+  claim if succeeds { result.is_as_given(dead_time, dead_time_uncertainty, 1.0) }
+  claim if succeeds { result.is_two_valued() }
 
   checked_detector(dead_time, dead_time_uncertainty, 1.0)
 }
@@ -103,8 +104,9 @@ pub fn Detector.hybrid(
   dead_time_uncertainty: F64,
   paralyzable_fraction: F64,
 ) -> Detector fails InvalidDetector uses nothing {
+  claim succeeds == is_possible(dead_time, dead_time_uncertainty, paralyzable_fraction)
   claim if succeeds {
-    result.dead_time == dead_time and result.paralyzable_fraction == paralyzable_fraction
+    result.is_as_given(dead_time, dead_time_uncertainty, paralyzable_fraction)
   }
 
   claim if succeeds and paralyzable_fraction == 1.0 { result.is_two_valued() }
@@ -117,15 +119,26 @@ fn checked_detector(
   dead_time_uncertainty: F64,
   paralyzable_fraction: F64,
 ) -> Detector fails InvalidDetector {
-  claim succeeds
-    == (0.0 <= dead_time < F64.infinity()
-      and 0.0 <= dead_time_uncertainty < F64.infinity()
-      and 0.0 <= paralyzable_fraction <= 1.0)
+  claim succeeds == is_possible(dead_time, dead_time_uncertainty, paralyzable_fraction)
 
   if not is_amount(dead_time) { fail :dead_time(dead_time) }
   if not is_amount(dead_time_uncertainty) { fail :dead_time_uncertainty(dead_time_uncertainty) }
   if not (0.0 <= paralyzable_fraction <= 1.0) { fail :paralyzable_fraction(paralyzable_fraction) }
   Detector { dead_time, dead_time_uncertainty, paralyzable_fraction, is_low_branch_assumed: false }
+}
+
+spec fn is_possible(dead_time: F64, uncertainty: F64, fraction: F64) -> Bool {
+  0.0 <= dead_time < F64.infinity()
+    and 0.0 <= uncertainty < F64.infinity()
+    and 0.0 <= fraction <= 1.0
+}
+
+// Whether the detector has just these values, and assumes nothing about the source.
+spec fn Detector.is_as_given(self, dead_time: F64, uncertainty: F64, fraction: F64) -> Bool {
+  @dead_time == dead_time
+    and @dead_time_uncertainty == uncertainty
+    and @paralyzable_fraction == fraction
+    and not @is_low_branch_assumed
 }
 
 // Returns this detector, set to take the lower of the two true rates that give a paralyzable

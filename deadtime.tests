@@ -112,6 +112,8 @@ test "a hybrid detector's ends are the other two models" {
   expect Detector.hybrid(2e-6, 0.0, each(0.0, -0.0)) == Detector.non_paralyzable(2e-6)
   expect Detector.hybrid(2e-6, 0.0, 1.0) == Detector.paralyzable(2e-6)
   expect Detector.hybrid(2e-6, 0.0, 1.0).true_rate(1000.0) fails :two_valued
+  expect Detector.hybrid(2e-6, 5e-8, 0.0) == Detector.non_paralyzable(2e-6, 5e-8)
+  expect Detector.hybrid(2e-6, 5e-8, 1.0) == Detector.paralyzable(2e-6, 5e-8)
 }
 
 test "a paralyzable fraction outside 0 to 1 is refused" {
@@ -148,6 +150,12 @@ test "the non-paralyzable uncertainty is the true rate squared times the dead ti
   expect is_close(estimate.uncertainty, 125_000.0 * 125_000.0 * 1e-8, 1e-14)
 }
 
+test "the paralyzable uncertainty is the non-paralyzable one over 1 - true rate * dead time" {
+  detector = Detector.paralyzable(2e-6, 1e-8).assume_low_branch()
+  estimate = detector.true_rate(shown_rate(125_000.0, 2e-6, 1.0))
+  expect is_close(estimate.uncertainty, 125_000.0 * 125_000.0 * 1e-8 / 0.75, 1e-14)
+}
+
 fn low_rate(measured: F64, dead_time: F64, fraction: F64) -> F64 {
   Detector.hybrid(dead_time, 0.0, fraction).assume_low_branch().true_rate(measured).rate
 }
@@ -170,6 +178,27 @@ test "at the peak, the uncertainty dwarfs the rate unless the dead time is exact
 
 test "an uncertainty that's negative or not finite is refused" {
   expect Detector.hybrid(1e-6, each(not_amounts), 0.5) fails :dead_time_uncertainty(_)
+}
+
+// Returns the message that a call fails with.
+fn message<T, E: Shown>(call: fn() -> T fails E) -> Text {
+  _ = call() catch failure { return "{failure}" }
+  panic("the call succeeded")
+}
+
+test "each model names the argument that's impossible, with its value" {
+  bad_time = "the dead time must be finite and not negative, but is -2"
+  expect message(() => Detector.non_paralyzable(-2.0, 1.0)) == bad_time
+  expect message(() => Detector.paralyzable(-2.0, 1.0)) == bad_time
+  expect message(() => Detector.hybrid(-2.0, 1.0, 0.5)) == bad_time
+
+  bad_uncertainty = "the dead time's uncertainty must be finite and not negative, but is -3"
+  expect message(() => Detector.non_paralyzable(1.0, -3.0)) == bad_uncertainty
+  expect message(() => Detector.paralyzable(1.0, -3.0)) == bad_uncertainty
+  expect message(() => Detector.hybrid(1.0, -3.0, 0.5)) == bad_uncertainty
+
+  bad_fraction = "the paralyzable fraction must be from 0 to 1, but is 4"
+  expect message(() => Detector.hybrid(1.0, 0.0, 4.0)) == bad_fraction
 }
 
 // Each row is a fraction, a reading, its true rate and that rate's uncertainty, for a dead time of
