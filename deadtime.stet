@@ -158,9 +158,17 @@ pub spec fn Detector.is_two_valued(self) -> Bool {
 
 // Returns the rate that no reading can exceed. A non-paralyzable detector only approaches it.
 pub fn Detector.max_measured_rate(self) -> F64 uses nothing {
+  claim if @paralyzable_fraction == 0.0 and @dead_time > 0.0 { result == 1.0 / @dead_time }
+
   // Dividing by -0.0 would give a negative maximum.
   if @dead_time == 0.0 { return F64.infinity() }
   curve.max_reading(@paralyzable_fraction) / @dead_time
+}
+
+// Whether no true rate gives this reading, or rounding can't tell it from a saturated one.
+spec fn Detector.cannot_show(self, measured: F64) -> Bool {
+  not (measured <= @max_measured_rate())
+    or (@paralyzable_fraction == 0.0 and measured * @dead_time >= 1.0 - 4.0 * F64.epsilon())
 }
 
 // Returns the true rate at which this detector shows `measured`.
@@ -168,6 +176,16 @@ pub fn Detector.true_rate(self, measured: F64) -> Estimate fails Refusal uses no
   claim @is_two_valued() == (fails Refusal.two_valued)
   claim if succeeds { 0.0 <= measured <= @max_measured_rate() }
   claim if succeeds { result.rate.is_finite() and result.rate >= measured }
+  claim if fails Refusal.above_maximum(maximum) { identical(maximum, @max_measured_rate()) }
+  claim if not @is_two_valued() {
+    if not (0.0 <= measured < F64.infinity()) {
+      fails Refusal.invalid_rate(_)
+    } else if @cannot_show(measured) {
+      fails Refusal.above_maximum(_)
+    } else {
+      succeeds or fails Refusal.too_large
+    }
+  }
 
   @check_branch()
   if not is_amount(measured) { fail :invalid_rate(measured) }
@@ -181,14 +199,29 @@ pub fn Detector.true_rate(self, measured: F64) -> Estimate fails Refusal uses no
 // rounded to the nearest whole number. One tally that's refused fails the whole list.
 pub fn Detector.true_tallies(self, tallies: [Int], interval: F64) -> List<Int>
     fails Refusal | RefusedTally uses nothing {
-  claim if @is_two_valued() { fails Refusal.two_valued }
+  claim @is_two_valued() == (fails Refusal.two_valued)
+  claim if not @is_two_valued() {
+    if 0.0 < interval < F64.infinity() {
+      succeeds or fails RefusedTally { .. }
+    } else {
+      fails Refusal.invalid_interval(_)
+    }
+  }
+
+  // A refusal names the first tally that can't be corrected, and the reason is true of it.
+  claim if fails RefusedTally { index, reason } {
+    index < tallies.size
+      and @is_true_reason(reason, tallies[index], interval)
+      and every tally in tallies[..index] { @true_tally(tally, interval) >= tally }
+  }
+
   claim if succeeds { result.size == tallies.size }
   claim if succeeds {
     every i, tally in tallies { result[i] >= tally }
   }
 
   claim if succeeds {
-    every tally in tallies { F64(tally) / interval <= @max_measured_rate() }
+    every tally in tallies { tally >= 0 and not @cannot_show(F64(tally) / interval) }
   }
 
   claim if succeeds {
@@ -206,6 +239,17 @@ pub fn Detector.true_tallies(self, tallies: [Int], interval: F64) -> List<Int>
   }
 
   corrected
+}
+
+// This says nothing of `:too_large`, except that it's never given for a negative tally.
+spec fn Detector.is_true_reason(self, reason: Refusal, tally: Int, interval: F64) -> Bool {
+  match reason {
+    :negative_tally(given) => given == tally and tally < 0
+    :above_maximum(maximum) =>
+      @cannot_show(F64(tally) / interval) and identical(maximum, @max_measured_rate())
+    :too_large => tally >= 0
+    else => false
+  }
 }
 
 fn Detector.true_tally(self, tally: Int, interval: F64) -> Int fails Refusal {

@@ -35,6 +35,13 @@ test "a true rate that overflows is refused" {
   expect Detector.non_paralyzable(9e-309).true_rate(1e308) fails :too_large
 }
 
+test "a true rate is refused as too large only if it doesn't fit" {
+  detector = Detector.hybrid(each(0.0, 1e-320, 1e-310, 4e-309), 0.0, each(0.0, 0.5, 1.0))
+  for step in 0..=100 {
+    expect_inverted(detector.assume_low_branch(), F64.max_value() * (F64(step) / 100.0))
+  }
+}
+
 // The model as the textbooks give it, which shares nothing with the package's own form.
 fn shown_rate(rate: F64, dead_time: F64, fraction: F64) -> F64 {
   load = rate * dead_time
@@ -51,12 +58,21 @@ fn is_rising(rate: F64, dead_time: F64, fraction: F64) -> Bool {
 fn expect_inverted(detector: Detector, measured: F64) {
   Estimate { rate, uncertainty } = detector.true_rate(measured) catch refusal {
     match refusal {
-      :above_maximum(maximum) => if detector.paralyzable_fraction == 0.0 {
-        expect measured >= maximum * (1.0 - 2e-15)
-      } else {
-        expect measured > maximum
+      :above_maximum(maximum) => {
+        expect maximum == detector.max_measured_rate()
+        if detector.paralyzable_fraction == 0.0 {
+          expect measured >= maximum * (1.0 - 2e-15)
+        } else {
+          expect measured > maximum
+        }
       }
-      :too_large => expect measured > 1e100
+      :too_large => {
+        // Even the largest rate has to be on the low branch, and read no more than this.
+        (dead_time, fraction) = (detector.dead_time, detector.paralyzable_fraction)
+        expect measured > 1e100
+        expect is_rising(F64.max_value(), dead_time, fraction)
+        expect shown_rate(F64.max_value(), dead_time, fraction) * (1.0 - 1e-14) <= measured
+      }
       else => panic("{measured} was refused: {refusal}")
     }
 
@@ -343,5 +359,42 @@ test "non-paralyzable tallies agree with whole-number arithmetic" {
     })
 
     expect detector.true_tallies(tallies, F64.from_decimal(interval, exponent)) == nearest
+  }
+}
+
+test "a refusal for the maximum gives the real one, even for a saturated reading" {
+  detector = Detector.non_paralyzable(0.25)
+  refusal = "no true rate gives this reading: the model's maximum is 4"
+  expect message(() => detector.true_rate(each(4.0.nextafter(0.0), 4.0, 5.0))) == refusal
+  expect message(() => detector.true_tallies([0, each(8, 9)], 2.0))
+    == "the tally at index 1 was refused: {refusal}"
+}
+
+test "the other refusals say what was wrong" {
+  detector = Detector.non_paralyzable(0.0)
+  expect message(() => detector.true_rate(-2.0))
+    == "a measured rate must be finite and not negative, but is -2"
+  expect message(() => detector.true_tallies([1], -3.0))
+    == "the interval must be finite and above 0, but is -3"
+  expect message(() => detector.true_tallies([-4], 1.0))
+    == "the tally at index 0 was refused: a tally can't be negative, but is -4"
+  expect message(() => detector.true_tallies([9], 1e-308))
+    == "the tally at index 0 was refused: the result is too large to represent"
+}
+
+test "being two-valued comes before any other refusal" {
+  detector = Detector.paralyzable(each(0.0, 1e-6))
+  expect detector.true_rate(each(not_amounts)) fails :two_valued
+  expect detector.true_tallies([-1], each(0.0, 1.0)) fails Refusal.two_valued
+}
+
+test "a corrected tally is accepted right up to the largest Int" {
+  // Each of these loses 3 events, since a tiny loss is about tally * dead time / interval.
+  largest = Int.max_value()
+  detector = Detector.hybrid(3.0 / F64(largest), 0.0, each(0.0, 0.5))
+  expect detector.true_tallies([largest - 3], F64(largest)) == [largest]
+  expect detector.true_tallies([largest - 2], F64(largest)) fails RefusedTally {
+    index: 0,
+    reason: :too_large,
   }
 }
