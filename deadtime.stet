@@ -211,6 +211,7 @@ pub fn Detector.true_tallies(self, tallies: [Int], interval: F64) -> List<Int>
   // A refusal names the first tally that can't be corrected, and the reason is true of it.
   claim if fails RefusedTally { index, reason } {
     index < tallies.size
+      and not (@true_tally(tallies[index], interval) returns _)
       and @is_true_reason(reason, tallies[index], interval)
       and every tally in tallies[..index] { @true_tally(tally, interval) >= tally }
   }
@@ -256,17 +257,34 @@ fn Detector.true_tally(self, tally: Int, interval: F64) -> Int fails Refusal {
   proved require interval > 0.0, not @is_two_valued()
   claim if succeeds { result >= tally }
 
+  // Over the range that real detectors work in, a non-paralyzable tally is never refused, and is
+  // within 0.52 of its exact correction.
+  spec reading = F64(tally) / interval * @dead_time
+  spec is_usual = @paralyzable_fraction == 0.0
+    and 1e-15 <= @dead_time <= 1e3
+    and 1 <= tally <= 1_000_000_000
+    and 1e-6 <= interval <= 1e9
+    and reading <= 0.99
+  claim if is_usual {
+    succeeds and (F64(result - tally) - F64(tally) * (reading / (1.0 - reading))).abs() <= 0.52
+  }
+
   if tally < 0 { fail :negative_tally(tally) }
   measured = F64(tally) / interval
   if not measured.is_finite() { fail :too_large }
 
   // Only the lost events pass through a float, which couldn't hold every tally exactly.
-  lost = lost_events(tally, @loss_at_reading(measured)).to_int() else fail :too_large
+  lost = lost_events(tally, @loss_at_reading(measured)) else fail :too_large
   tally.checked_add(lost) else fail :too_large
 }
 
-// Returns the whole number nearest to tally * loss, with halves going up.
-fn lost_events(tally: Int, loss: F64) -> F64 {
+// Returns the whole number nearest to tally * loss, with halves going up, or none if it is too
+// large.
+fn lost_events(tally: Int, loss: F64) -> Int? {
+  claim if 0 <= tally <= 1_000_000_000 and 0.0 <= loss <= 100.0 {
+    result is some(count) and -0.5 < F64(count) - F64(tally) * loss <= 0.51
+  }
+
   lost = F64(tally) * loss
 
   // A true half can come out just short of one, so whatever rounding can't tell from a half counts
@@ -274,8 +292,8 @@ fn lost_events(tally: Int, loss: F64) -> F64 {
   // half can't be told from a whole number either, and allowing for it would only bias the result.
   error = lost * (1.0 + loss) * reading_error
   half = if error < 0.25 { 0.5 - error } else { 0.5 }
-  whole = lost.floor()
-  if lost - whole >= half { whole + 1.0 } else { whole }
+  whole = try lost.to_int()
+  if lost - F64(whole) >= half { whole.checked_add(1) } else { whole }
 }
 
 // The true rate is measured * (1 + loss), and the loss depends on measured * dead time.
