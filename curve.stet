@@ -39,8 +39,9 @@ internal fn max_reading(fraction: F64) -> F64 {
 // Returns the loss at the lower of the two loads that give this reading. The fraction has to be
 // above 0. A reading that was rounded to just above the peak gets the peak's loss.
 internal fn low_branch_loss(reading: F64, fraction: F64) -> F64 {
+  proved require 0.0 < fraction <= 1.0
   claim terminates
-  claim result >= 0.0
+  claim 0.0 <= result <= loss_at_load(peak_load(fraction), fraction)
 
   peak_loss = loss_at_load(peak_load(fraction), fraction)
   if not (peak_loss >= 0.0) { panic("the curve peaks at a positive load") }

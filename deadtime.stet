@@ -176,6 +176,7 @@ pub fn Detector.true_rate(self, measured: F64) -> Estimate fails Refusal uses no
   claim @is_two_valued() == (fails Refusal.two_valued)
   claim if succeeds { 0.0 <= measured <= @max_measured_rate() }
   claim if succeeds { result.rate.is_finite() and result.rate >= measured }
+  claim if succeeds and @dead_time_uncertainty == 0.0 { result.uncertainty == 0.0 }
   claim if fails Refusal.above_maximum(maximum) { identical(maximum, @max_measured_rate()) }
   claim if not @is_two_valued() {
     if not (0.0 <= measured < F64.infinity()) {

@@ -124,6 +124,32 @@ test "the maximum is the highest rate that the detector shows" {
   expect is_close(Detector.hybrid(2e-6, 0.0, fraction).max_measured_rate(), highest, 1e-8)
 }
 
+// Each row is a fraction and its maximum for a dead time of 1, worked out with Python's mpmath.
+const maxima: List<(F64, F64)> = [
+  (5e-324, 1.0),
+  (1e-16, 0.9999999800000003),
+  (1e-8, 0.9998000349945841),
+  (0.001, 0.9400907761833718),
+  (0.25, 0.48860808476639067),
+  (0.5, 0.41176171511922754),
+  (0.9, 0.3696242777657785),
+  (0.999999, 0.36787944117162624),
+]
+
+test "the maximum matches a high-precision reference, whatever the dead time" {
+  (fraction, maximum) = each(maxima)
+  dead_time = each(1e-300, 1e-12, 1.0, 3e4, 1e300)
+  detector = Detector.hybrid(dead_time, dead_time / 10.0, fraction)
+  expect is_close(detector.max_measured_rate(), maximum / dead_time, 1e-15)
+}
+
+test "the solver reaches the peak without a panic, however small the fraction" {
+  for power in 0..=1074 {
+    detector = Detector.hybrid(1.0, 0.1, 1.0.ldexp(-power)).assume_low_branch()
+    expect_inverted(detector, detector.max_measured_rate())
+  }
+}
+
 test "a hybrid detector's ends are the other two models" {
   expect Detector.hybrid(2e-6, 0.0, each(0.0, -0.0)) == Detector.non_paralyzable(2e-6)
   expect Detector.hybrid(2e-6, 0.0, 1.0) == Detector.paralyzable(2e-6)
@@ -182,6 +208,31 @@ test "the uncertainty is how far the rate moves with the dead time" (percent: u8
   measured = detector.max_measured_rate() * F64(share) / 1000.0
   spread = low_rate(measured, 1e-6 + 1e-12, fraction) - low_rate(measured, 1e-6 - 1e-12, fraction)
   expect is_close(detector.true_rate(measured).uncertainty, spread / 2.0, 1e-5)
+}
+
+// The derivative of the true rate by the dead time, from differentiating `shown_rate` by hand.
+fn rate_slope(rate: F64, dead_time: F64, fraction: F64) -> F64 {
+  load = rate * dead_time
+  rate * rate * (1.0 + fraction * (1.0 - fraction) * load)
+    / (1.0 - fraction * load * (1.0 + (1.0 - fraction) * load))
+}
+
+test "the uncertainty matches its formula at every scale, from no reading to near the maximum" {
+  (dead_time, fraction) = (each(1e-100, 1e-12, 1.0, 3e4, 1e100), each(fractions + [0.0]))
+  for uncertainty in [1e-20 * dead_time, 0.02 * dead_time, 5.0 * dead_time] {
+    detector = Detector.hybrid(dead_time, uncertainty, fraction).assume_low_branch()
+    for share in [0.0, 1e-30, 1e-6, 0.3, 0.9, 0.9999] {
+      estimate = detector.true_rate(detector.max_measured_rate() * share)
+      expected = rate_slope(estimate.rate, dead_time, fraction) * uncertainty
+      expect is_close(estimate.uncertainty, expected, 1e-14 / (1.0 - share))
+    }
+  }
+}
+
+test "a dead time of 0 loses nothing under any model, but its uncertainty carries over" {
+  detector = Detector.hybrid(each(0.0, -0.0), 0.5, each(0.0, 0.5, 1.0)).assume_low_branch()
+  expect detector.max_measured_rate() == F64.infinity()
+  expect detector.true_rate(6.0) == Estimate { rate: 6.0, uncertainty: 18.0 }
 }
 
 test "at the peak, the uncertainty dwarfs the rate unless the dead time is exact" {
