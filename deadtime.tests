@@ -243,6 +243,24 @@ test "at the peak, the uncertainty dwarfs the rate unless the dead time is exact
   expect exact.true_rate(exact.max_measured_rate()).uncertainty == 0.0
 }
 
+test "where rounding reaches the peak, the uncertainty is infinite and never small" {
+  var infinite = 0
+  for percent in 1..=100 {
+    detector = Detector.hybrid(1e-6, 1e-8, F64(percent) / 100.0).assume_low_branch()
+    estimate = detector.true_rate(detector.max_measured_rate())
+    expect estimate.uncertainty > 1e4 * estimate.rate
+    if estimate.uncertainty == F64.infinity() { infinite += 1 }
+  }
+
+  expect infinite > 0
+}
+
+test "an uncertainty is found even if the rate's square doesn't fit in a float" {
+  dead_time = each(1e-200, 1e200)
+  estimate = Detector.non_paralyzable(dead_time, dead_time / 100.0).true_rate(0.5 / dead_time)
+  expect is_close(estimate.uncertainty, 0.01 / dead_time, 1e-14)
+}
+
 test "an uncertainty that's negative or not finite is refused" {
   expect Detector.hybrid(1e-6, each(not_amounts), 0.5) fails :dead_time_uncertainty(_)
 }
@@ -380,6 +398,12 @@ test "every small half goes up, however its decimal times round" {
 test "a half goes up in a large tally, and close to saturation" {
   tally = each(1, 7, 1000, 65_537, 999_999_937)
   expect_half_goes_up(tally, each(0, 12, 99_999, 9_999_999), each(-12, -7, 0))
+}
+
+test "a half that floats hold exactly goes up, even past the allowance for rounding" {
+  tally = (1 << 51) + 2
+  expect lost_events(tally, 0.25) == (1 << 49) + 1
+  expect lost_events(tally - 1, 0.25) == 1 << 49
 }
 
 test "a correction that's just short of a half goes down" {
