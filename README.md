@@ -31,7 +31,7 @@ With a true rate n, a dead time τ and a paralyzable fraction f:
 | Call | What it returns |
 |-|-|
 | `true_rate(measured)` | An `Estimate`, with the true `rate` and the `uncertainty` that σ gives it. That's to first order, and leaves out counting statistics. |
-| `true_tallies(tallies, interval)` | Each interval's corrected tally, rounded to the nearest whole number. The interval is real time, and not live time. |
+| `true_tallies(tallies, interval)` | Each interval's corrected tally, rounded to the nearest whole number, with halves going up. The interval is real time, and not live time. |
 | `max_measured_rate()` | The model's maximum. A reading above it is refused. |
 | `assume_low_branch()` | The same detector, allowed to take the lower of a paralyzable reading's two true rates. |
 
@@ -54,17 +54,23 @@ limits src/main.stet
 **A hybrid detector can be swamped too.** For any f between 0 and 1 its readings peak and then fall, and it gives the true rate below the peak without the marked call. To rule that out as well, add `nobody may use lab/deadtime.Detector.hybrid`. With f = 1 it's the paralyzable model, and is refused like it.
 
 ## What's proved
-- A paralyzable detector, or a hybrid one with f = 1, refuses every rate and every list until `assume_low_branch` is called.
-- No rate or tally above `max_measured_rate()` is corrected. That this is the model's real maximum is only tested.
+- Each model accepts exactly the arguments that are possible, keeps all of them, and starts without the low-branch assumption.
+- A paralyzable detector, or a hybrid one with f = 1, refuses every rate and every list until `assume_low_branch` is called, and no other detector is refused as `:two_valued`. The solver is only reached past that check. These proofs cover today's calls, and only a script guards against a new one.
+- No rate or tally above `max_measured_rate()` is corrected, and nor is one that saturates a non-paralyzable detector. An `:above_maximum` refusal is only given for those, and holds that maximum. For a non-paralyzable detector it's 1/τ. That it's right for the other models is only tested.
+- Apart from those refusals, a valid rate or tally is corrected, or else refused as `:too_large`. That this only happens on overflow is only tested.
 - A true rate is finite and never below the measured one, and a corrected tally is a whole number that's never below the measured tally.
-- A corrected list is as long as its input, and each item is the correction of the tally in the same place.
+- A corrected list is as long as its input, and each item is the correction of the tally in the same place. A `RefusedTally` names the first one that can't be corrected.
 - A non-paralyzable reading of up to 99% of the maximum is never refused, and its true rate gives it back to 1 part in 10^12. That's for dead times from 10^-15 to 10^3 and readings from 10^-9 to 10^15.
-- The solver ends, and no index or integer sum can go out of range.
+- For the same dead times and share of the maximum, a non-paralyzable tally is never refused, and its correction is within 0.52 of what the model's formula gives in floats. That's for tallies from 1 to 10^9 and intervals from 10^-6 to 10^9.
+- The uncertainty is 0 if the dead time's is.
+- The solver ends, and never goes past the peak that it works out. No index or integer sum can go out of range.
 
 ## What's only tested
-- Hybrid and paralyzable readings up to the maximum are accepted, and get the lower true rate, which gives the reading back to 1 part in 10^14. At the peak the curve is flat, so the rate itself has only about 7 good digits there.
-- The uncertainty matches finite differences and a 50-digit reference.
-- A corrected tally is the whole number nearest to its true rate times the interval.
-- The bans stop a program from building (test/ban.sh).
+- Hybrid and paralyzable readings get the lower true rate, which gives the reading back to 1 part in 10^14. At the peak the curve is flat, so the rate itself has only about 7 good digits there.
+- Their maximum matches a search of the curve and a high-precision reference.
+- The uncertainty matches its formula, finite differences and a 50-digit reference, and is huge or infinite at the peak.
+- A corrected tally is the whole number nearest to its true rate times the interval, and exact halves go up, even if the times are decimals that a float can't hold. NOTES.md gives the limits that rounding puts on that.
+- The bans stop a program from building, and a program can't set the assumption itself or call the solver (test/ban.sh).
+- The package offers nothing but what's listed in test/interface.txt, so a new way to the low branch can't be added unnoticed (test/interface.sh).
 
 One thing is checked at run time: the solver would panic if it worked out a negative loss of events at the curve's peak.
