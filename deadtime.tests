@@ -373,6 +373,15 @@ test "a saturated interval is refused, however its decimal times round" {
   expect detector.true_tallies([tally - 1], interval) == [tally * (tally - 1)]
 }
 
+test "a hybrid detector that's barely paralyzable refuses a saturated reading" {
+  detector = Detector.hybrid(1e-6, 0.0, 1e-40)
+  expect detector.true_rate(1e6) fails :above_maximum(_)
+  expect detector.true_tallies([10], 1e-5) fails RefusedTally {
+    index: 0,
+    reason: :above_maximum(_),
+  }
+}
+
 test "a correction of exactly a half goes up" {
   expect Detector.non_paralyzable(1.0).true_tallies([1], 3.0) == [2]
   expect Detector.non_paralyzable(0.1).true_tallies([1], 0.3) == [2]
