@@ -167,8 +167,7 @@ pub fn Detector.max_measured_rate(self) -> F64 uses nothing {
 
 // Whether no true rate gives this reading, or rounding can't tell it from a saturated one.
 spec fn Detector.cannot_show(self, measured: F64) -> Bool {
-  not (measured <= @max_measured_rate())
-    or (@paralyzable_fraction == 0.0 and measured * @dead_time >= 1.0 - 4.0 * F64.epsilon())
+  not (measured <= @max_measured_rate()) or measured * @dead_time >= 1.0 - 4.0 * F64.epsilon()
 }
 
 // Returns the true rate at which this detector shows `measured`.
@@ -187,6 +186,9 @@ pub fn Detector.true_rate(self, measured: F64) -> Estimate fails Refusal uses no
       succeeds or fails Refusal.too_large
     }
   }
+
+  // Whatever the model and its maximum, the detector must have been live for some of the time.
+  claim if succeeds { measured * @dead_time < 1.0 }
 
   @check_branch()
   if not is_amount(measured) { fail :invalid_rate(measured) }

@@ -373,6 +373,20 @@ test "a saturated interval is refused, however its decimal times round" {
   expect detector.true_tallies([tally - 1], interval) == [tally * (tally - 1)]
 }
 
+test "no model corrects a saturated reading, however its decimal times round" {
+  (digits, exponent, tally) = (each(1, 3, 7, 25), each(-9, -7, -6, -4), each(1, 10, 33, 1000))
+  dead_time = F64.from_decimal(digits, exponent)
+  interval = F64.from_decimal(digits * tally, exponent)
+  for power in 0..=1074 {
+    detector = Detector.hybrid(dead_time, 0.0, 1.0.ldexp(-power)).assume_low_branch()
+    expect detector.true_rate(F64(tally) / interval) fails :above_maximum(_)
+    expect detector.true_tallies([tally], interval) fails RefusedTally {
+      index: 0,
+      reason: :above_maximum(_),
+    }
+  }
+}
+
 test "a hybrid detector that's barely paralyzable refuses a saturated reading" {
   detector = Detector.hybrid(1e-6, 0.0, 1e-40)
   expect detector.true_rate(1e6) fails :above_maximum(_)
