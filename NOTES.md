@@ -13,7 +13,7 @@
 6. My corrected list has the same length and order as the list that I gave.
 
 ## Other rules
-- A non-paralyzable reading at the maximum, or within 4 epsilons (about 9 parts in 10^16) below it, is refused as `:above_maximum`. Rounding can't tell it from a saturated detector. The other models accept their maximum.
+- Under every model, a reading of 1 / dead time, or within 4 epsilons (about 9 parts in 10^16) below it, is refused as `:above_maximum`. Rounding can't tell it from a saturated detector. So the maximum itself is refused if the paralyzable fraction is 0, or under about 3 × 10^-31, and is otherwise accepted.
 - Near the maximum the uncertainty grows without bound, and may be infinite. It's 0 whenever the dead time's is.
 - A dead time of 0 is allowed, and loses nothing.
 - `:two_valued` comes before any other refusal, even for a reading of 0, an empty list or a dead time of 0.

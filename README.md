@@ -56,7 +56,7 @@ limits src/main.stet
 ## What's proved
 - Each model accepts exactly the arguments that are possible, keeps all of them, and starts without the low-branch assumption.
 - A paralyzable detector, or a hybrid one with f = 1, refuses every rate and every list until `assume_low_branch` is called, and no other detector is refused as `:two_valued`. The solver is only reached past that check. These proofs cover today's calls, and only a script guards against a new one.
-- No rate or tally above `max_measured_rate()` is corrected, and nor is one that saturates a non-paralyzable detector. An `:above_maximum` refusal is only given for those, and holds that maximum. For a non-paralyzable detector it's 1/τ. That it's right for the other models is only tested.
+- No rate or tally above `max_measured_rate()` is corrected, and under every model, nor is one that reaches 1/τ. An `:above_maximum` refusal is only given for those, and holds that maximum. For a non-paralyzable detector it's 1/τ. That it's right for the other models is only tested.
 - Apart from those refusals, a valid rate or tally is corrected, or else refused as `:too_large`. That this only happens on overflow is only tested.
 - A true rate is finite and never below the measured one, and a corrected tally is a whole number that's never below the measured tally.
 - A corrected list is as long as its input, and each item is the correction of the tally in the same place. A `RefusedTally` names the first one that can't be corrected.

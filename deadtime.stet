@@ -16,8 +16,8 @@ claim never uses curve.low_branch_loss except [Detector.loss_at_reading]
 // twice that.
 const reading_error = 4.0 * F64.epsilon()
 
-// A non-paralyzable detector is saturated when its reading is 1. But 10 counts in 1e-5 with a dead
-// time of 1e-6 come to just under 1 in floats, and would be corrected to 9e16.
+// A reading of 1 is saturated: it leaves no live time, so no true rate gives it. But 10 counts in
+// 1e-5 with a dead time of 1e-6 come to just under 1 in floats, and would be corrected to 9e16.
 const saturated_reading = 1.0 - reading_error
 
 // The argument that can't describe a detector, with the value that was given.
@@ -322,10 +322,10 @@ fn Detector.loss_at_reading(self, measured: F64) -> F64 fails Refusal {
   maximum = @max_measured_rate()
   if not (measured <= maximum) { fail :above_maximum(maximum) }
   reading = measured * @dead_time
-  if @paralyzable_fraction > 0.0 { return curve.low_branch_loss(reading, @paralyzable_fraction) }
 
-  // Here only an infinite rate would reach the maximum.
+  // A maximum can itself be saturated, if the paralyzable fraction is 0 or tiny.
   if reading >= saturated_reading { fail :above_maximum(maximum) }
+  if @paralyzable_fraction > 0.0 { return curve.low_branch_loss(reading, @paralyzable_fraction) }
   reading / (1.0 - reading)
 }
 
