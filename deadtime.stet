@@ -159,6 +159,7 @@ pub spec fn Detector.is_two_valued(self) -> Bool {
 // Returns the rate that no reading can exceed. A non-paralyzable detector only approaches it.
 pub fn Detector.max_measured_rate(self) -> F64 uses nothing {
   claim if @paralyzable_fraction == 0.0 and @dead_time > 0.0 { result == 1.0 / @dead_time }
+  claim if @dead_time == 0.0 { result == F64.infinity() }
 
   // Dividing by -0.0 would give a negative maximum.
   if @dead_time == 0.0 { return F64.infinity() }
