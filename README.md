@@ -51,12 +51,12 @@ limits src/main.stet
   nobody may use lab/deadtime.Detector.assume_low_branch
 ```
 
-**A hybrid detector can be swamped too.** For any f between 0 and 1 its readings peak and then fall, and it gives the true rate below the peak without the marked call. To rule that out as well, add `nobody may use lab/deadtime.Detector.hybrid`. With f = 1 it's the paralyzable model, and is refused like it.
+**A hybrid detector can be swamped too.** For any f between 0 and 1 its readings peak and then fall, and it gives the true rate below the peak without the marked call. To rule that out as well, add `nobody may use lab/deadtime.Detector.hybrid`. With f = 1 it's the paralyzable model, and is refused like it. An f that's only close to 1, as from a fit or from `0.7 + 0.2 + 0.1`, isn't refused.
 
 ## What's proved
 - Each model accepts exactly the arguments that are possible, keeps all of them, and starts without the low-branch assumption.
-- A paralyzable detector, or a hybrid one with f = 1, refuses every rate and every list until `assume_low_branch` is called, and no other detector is refused as `:two_valued`. The solver is only reached past that check. These proofs cover today's calls, and only a script guards against a new one.
-- No rate or tally above `max_measured_rate()` is corrected, and under every model, nor is one that reaches 1/τ. An `:above_maximum` refusal is only given for those, and holds that maximum. For a non-paralyzable detector it's 1/τ. That it's right for the other models is only tested.
+- A paralyzable detector, or a hybrid one whose f is exactly 1, refuses every rate and every list until `assume_low_branch` is called, and no other detector is refused as `:two_valued`. The solver is only reached past that check. These proofs cover today's calls, and only a script guards against a new one.
+- No rate or tally is corrected if it's above `max_measured_rate()`, or within rounding of 1/τ, which no model reaches. An `:above_maximum` refusal is only given for those, and holds the maximum. That's 1/τ for a non-paralyzable detector, and infinite for any with no dead time. That it's right in the other cases is only tested.
 - Apart from those refusals, a valid rate or tally is corrected, or else refused as `:too_large`. That this only happens on overflow is only tested.
 - A true rate is finite and never below the measured one, and a corrected tally is a whole number that's never below the measured tally.
 - A corrected list is as long as its input, and each item is the correction of the tally in the same place. A `RefusedTally` names the first one that can't be corrected.
@@ -66,7 +66,7 @@ limits src/main.stet
 - The solver ends, and never goes past the peak that it works out. No index or integer sum can go out of range.
 
 ## What's only tested
-- Hybrid and paralyzable readings get the lower true rate, which gives the reading back to 1 part in 10^14. At the peak the curve is flat, so the rate itself has only about 7 good digits there.
+- Hybrid and paralyzable readings get the lower true rate, which gives the reading back to 1 part in 10^14. At the peak the curve is flat, so the rate itself has only about 7 good digits there, and fewer if f is tiny.
 - Their maximum matches a search of the curve and a high-precision reference.
 - The uncertainty matches its formula, finite differences and a 50-digit reference, and is huge or infinite at the peak.
 - A corrected tally is the whole number nearest to its true rate times the interval, and exact halves go up, even if the times are decimals that a float can't hold. NOTES.md gives the limits that rounding puts on that.
