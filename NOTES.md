@@ -1,24 +1,32 @@
 # Notes
 
 ## Open questions
-- **Should a hybrid detector need the marked call too?** Any detector that's partly paralyzable gives the same reading at two true rates. SPEC.md asks for the refusal only under the paralyzable model, and says that the hybrid one is solved. So a hybrid detector gives the lower rate with no marked call, unless its paralyzable fraction is exactly 1. That lets a swamped detector past a ban on the marked call. With a dead time of 1 ± 0.01 µs, a true 5,000,000 per second comes back as 133,760 ± 199 at a fraction of 0.5. At 0.999999, or at `0.7 + 0.2 + 0.1`, which is just under 1 in floats, it comes back as the paralyzable answer, 34,886 ± 13. A lab that minds can ban `Detector.hybrid` as well. The alternative is to require the marked call for every fraction above 0, and then a lab that bans it can't use the hybrid model at all.
-- **Which hybrid model is meant?** SPEC.md names none, and speaks of one dead time. This is Lee and Gardner's, written with one dead time and the fraction of it that's paralyzable.
+- **What if an interval's corrected tally fits, but its true rate doesn't?** That takes over 10^308 events per second, as with 1 count in 1e-308 s at a dead time of 9e-309 s. The list call gives a tally, 10, so the ticket would have a run correct it too. But a run's entry has a rate, and an infinite one would break rule 3. So that entry is refused as `:too_large`, as `true_rate` refuses its rate.
 
 ## Rules that must always hold
-1. A paralyzable detector's reading is never corrected unless I made the marked low-branch call, and my lab can ban that call.
+1. A paralyzable detector's reading, list or run is never corrected unless I made the marked low-branch call, and my lab can ban that call.
 2. A reading above the most that my detector can show is refused, and never turned into a number.
 3. The true rate that I get would produce the reading that I gave, and is never below that reading.
-4. The uncertainty that I get is how far the true rate moves with my dead time's uncertainty.
+4. The uncertainty that I get from the dead time is how far the true rate moves with my dead time's uncertainty.
 5. A corrected tally is a whole number, and is never below the tally that I measured.
 6. My corrected list has the same length and order as the list that I gave.
+7. Rounding never costs my run, or adds to it, more than half a count, however long it is. The limits that floats put on this are below.
+8. Every interval of my run has its entry, in its place: refused, or a whole number never below what I measured.
 
 ## Other rules
 - Under every model, a reading of 1 / dead time, or within 4 epsilons (about 9 parts in 10^16) below it, is refused as `:above_maximum`. Rounding can't tell it from a saturated detector. So the maximum itself is refused if the paralyzable fraction is 0, or under about 3 × 10^-31, and is otherwise accepted.
 - Near the maximum the uncertainty grows without bound, and may be infinite. It's 0 whenever the dead time's is.
 - A dead time of 0 is allowed, and loses nothing.
-- `:two_valued` comes before any other refusal, even for a reading of 0, an empty list or a dead time of 0.
+- `:two_valued` comes before any other refusal, even for a reading of 0, an empty list or run, or a dead time of 0.
 - A rate, a tally, a dead time or an uncertainty that's negative or not finite is refused, and so is an interval that isn't finite and above 0.
 - A rate that doesn't fit in an F64, or a corrected tally that doesn't fit in an Int, is refused as `:too_large`.
-- Each tally is rounded by itself, with halves going up, and no remainder is carried to the next. So a list of small tallies can add up to less than their total's correction.
+- In a list, each tally is rounded by itself, with halves going up, and no remainder is carried to the next. So a list of small tallies can add up to less than their total's correction.
 - A correction that rounding can't tell from a half counts as a half, so times such as 0.1 and 0.3 act as their decimals would. That's one that's short by up to 4 epsilons of the lost events times (true rate / measured rate). So 999,933 counts in 1 s with a dead time of 1 µs give 14,924,373,135, though the exact correction ends in 134.33. Where that would be a quarter of a count or more, as at 3 × 10^14 lost events or very near saturation, no allowance is made, and the last digits of the tally aren't certain.
 - The first tally that's refused fails the whole list.
+- In a run, an interval is refused for the reason that the list call gives for it alone, so a bad length comes before a negative tally. It changes no other entry, and the summary leaves it out.
+- In a run, the corrected tallies so far add up to the whole number nearest to the exact corrections so far, with halves going up. The remainder passes over refused entries, a tally of 0 stays 0, and a run of one interval gets the list call's tally.
+- Floats limit that in three ways:
+  - Each interval's lost events are worked out in floats, to about 15 digits, and to fewer near the maximum. Like intervals err alike, so a total's last digits aren't certain once a run has lost some 10^14 events, or has an interval very near the maximum.
+  - A sum that rounding can't tell from a half counts as a half. Each interval gets the list call's allowance for that, and also those of the intervals before it, up to a millionth of a count in all, so that they can't build up. Once a run has lost about 10^9 events, an exact half may therefore go down.
+  - The remainder is kept in whole units of 2^-62 of a count, so carrying it adds under 10^-12 of a count in a million intervals.
+- A run is refused whole as `:too_large` if a total doesn't fit in an Int, or its length or mean rate in an F64. An uncertainty that overflows is infinite, and refuses nothing. None is ever negative or NaN.
