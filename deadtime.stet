@@ -4,6 +4,8 @@
 
 pub module
 
+part run
+
 import ./curve
 
 must only panic explicitly
@@ -193,7 +195,10 @@ pub fn Detector.true_rate(self, measured: F64) -> Estimate fails Refusal uses no
 
   @check_branch()
   if not is_amount(measured) { fail :invalid_rate(measured) }
-  loss = @loss_at_reading(measured)
+  @estimate_at(measured, @loss_at_reading(measured))
+}
+
+fn Detector.estimate_at(self, measured: F64, loss: F64) -> Estimate fails Refusal {
   rate = measured + measured * loss
   if not rate.is_finite() { fail :too_large }
   Estimate { rate, uncertainty: @rate_uncertainty(measured, loss) }
@@ -234,7 +239,7 @@ pub fn Detector.true_tallies(self, tallies: [Int], interval: F64) -> List<Int>
   }
 
   @check_branch()
-  if not (interval.is_finite() and interval > 0.0) { fail Refusal.invalid_interval(interval) }
+  check_interval(interval)
 
   var corrected = List<Int>()
   for index, tally in tallies {
@@ -273,12 +278,23 @@ fn Detector.true_tally(self, tally: Int, interval: F64) -> Int fails Refusal {
     succeeds and (F64(result - tally) - F64(tally) * (reading / (1.0 - reading))).abs() <= 0.52
   }
 
+  rounded_tally(tally, @loss_at_reading(measured_rate(tally, interval)))
+}
+
+fn check_interval(interval: F64) fails Refusal {
+  if not (interval.is_finite() and interval > 0.0) { fail :invalid_interval(interval) }
+}
+
+fn measured_rate(tally: Int, interval: F64) -> F64 fails Refusal {
   if tally < 0 { fail :negative_tally(tally) }
   measured = F64(tally) / interval
   if not measured.is_finite() { fail :too_large }
+  measured
+}
 
+fn rounded_tally(tally: Int, loss: F64) -> Int fails Refusal {
   // Only the lost events pass through a float, which couldn't hold every tally exactly.
-  lost = lost_events(tally, @loss_at_reading(measured)) else fail :too_large
+  lost = lost_events(tally, loss) else fail :too_large
   tally.checked_add(lost) else fail :too_large
 }
 
