@@ -71,3 +71,16 @@ internal fn loss_slope(reading: F64, loss: F64, fraction: F64) -> F64 {
   [by_reading, by_loss] = shortfall_at(reading, loss, fraction).d
   if by_loss >= 0.0 { F64.infinity() } else { -by_reading / by_loss }
 }
+
+// Returns the variance of a tally over its mean. It's 1 with no dead time, which makes the counted
+// events more regular. With a load x, it's
+//
+//     1 - 2 f reading - exp(-f x) (1 - 1 / (1 + (1 - f) x)^2)
+//
+// That cancels to nothing near saturation, so this is the same sum with no negative term.
+internal fn fano_factor(load: F64, fraction: F64) -> F64 {
+  paralyzable_load = fraction * load
+  gap = 1.0 / (1.0 + (1.0 - fraction) * load) - paralyzable_load
+  (gap * gap + (paralyzable_load.expm1() - paralyzable_load * paralyzable_load))
+    / paralyzable_load.exp()
+}

@@ -6,6 +6,7 @@ pub module
 
 part run
 
+import ./carry { Carry }
 import ./curve
 
 must only panic explicitly
@@ -306,16 +307,22 @@ fn lost_events(tally: Int, loss: F64) -> Int? {
   }
 
   lost = F64(tally) * loss
+  half = 0.5 - half_allowance(lost, loss)
+  whole = try lost.to_int()
+
+  // A branch here is 3 times slower.
+  whole.checked_add(if lost - F64(whole) >= half { 1 } else { 0 })
+}
+
+// Returns how far the lost events may fall short of a half and still count as one.
+fn half_allowance(lost: F64, loss: F64) -> F64 {
+  claim if lost >= 0.0 and loss >= 0.0 { 0.0 <= result < 0.25 }
 
   // A true half can come out just short of one, so whatever rounding can't tell from a half counts
   // as one. The reading's error grows by 1 + loss on its way here. Once it reaches a quarter, a
   // half can't be told from a whole number either, and allowing for it would only bias the result.
   error = lost * (1.0 + loss) * reading_error
-  half = if error < 0.25 { 0.5 - error } else { 0.5 }
-  whole = try lost.to_int()
-
-  // A branch here is 3 times slower.
-  whole.checked_add(if lost - F64(whole) >= half { 1 } else { 0 })
+  if error < 0.25 { error } else { 0.0 }
 }
 
 // The true rate is measured * (1 + loss), and the loss depends on measured * dead time.

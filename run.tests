@@ -13,10 +13,22 @@ fn Run.tallies(self) -> List<Int> {
   @entries.filter(entry => entry is :corrected(_)).map(entry => entry.correction().tally)
 }
 
+// Shows a rate with its uncertainties from the dead time, from counting and combined.
+fn figures(rate: F64, uncertainty: Uncertainty, places: Int) -> Text {
+  parts = [uncertainty.dead_time, uncertainty.counting, uncertainty.combined]
+  "{rate.round_to(places)} ({parts.map(part => "{part.round_to(places)}").join(", ")})"
+}
+
+fn Entry.figures(self, places: Int) -> Text {
+  figures(@correction().rate, @correction().uncertainty, places)
+}
+
 test "a run's intervals can differ in length" {
   run = run_of(Detector.non_paralyzable(100e-6, 2e-6), [(5000, 1.0), (0, 0.5), (4000, 2.0)])
   expect run.tallies() == [10_000, 0, 5000]
   expect run.entries.map(entry => entry.correction().rate) == [10_000.0, 0.0, 2500.0]
+  expect run.entries.map(entry => entry.figures(2))
+    == ["10000 (200, 141.42, 244.95)", "0 (0, 0, 0)", "2500 (12.5, 39.53, 41.46)"]
 }
 
 test "a refused interval keeps its place, and the rest of the run is corrected" {
@@ -34,7 +46,7 @@ test "a refused interval keeps its place, and the rest of the run is corrected" 
     :refused(:negative_tally(-1)),
     :refused(:invalid_interval(0.0)),
   ]
-  expect run.tallies() == [20, 0, 20]
+  expect run.tallies() == [20, 0, 21]
 }
 
 test "a paralyzable detector's run needs the low-branch call, whatever is in it" {
@@ -48,6 +60,8 @@ test "a paralyzable detector's run is corrected after the low-branch call" {
   detector = Detector.paralyzable(1e-6, 0.01e-6).assume_low_branch()
   run = run_of(detector, [(200_000, 1.0), (400_000, 1.0), (150_000, 0.5)])
   expect run.tallies() == [259_171, 244_701]
+  expect run.entries[0].figures(1) == "259171.1 (906.7, 605.9, 1090.5)"
+  expect run.entries[2].figures(1) == "489402.2 (4690.9, 1565.2, 4945.1)"
   expect run.entries[1] is :refused(:above_maximum(maximum)) and maximum.to_fixed(1) == "367879.4"
 }
 
@@ -77,6 +91,14 @@ fn expect_same_alone(detector: Detector, tally: Int, length: F64) {
 
   expect entry.correction().tally == tallies[0]
   expect entry.correction().rate == estimate.rate
+  expect entry.correction().uncertainty.dead_time == estimate.uncertainty
+  expect_sound(entry.correction().uncertainty)
+}
+
+// Checks that no uncertainty is negative or NaN.
+fn expect_sound(uncertainty: Uncertainty) {
+  expect 0.0 <= uncertainty.dead_time <= uncertainty.combined
+  expect 0.0 <= uncertainty.counting <= uncertainty.combined
 }
 
 const odd_tallies: List<Int> = [
@@ -126,4 +148,156 @@ test "an interval whose true rate doesn't fit is refused, though its tally would
   detector = Detector.non_paralyzable(9e-309)
   expect detector.true_tallies([1], 1e-308) == [10]
   expect run_of(detector, [(1, 1e-308)]).entries == [:refused(:too_large)]
+}
+
+fn repeated(count: Size, tally: Int, length: F64) -> List<(Int, F64)> {
+  List.filled(count, (tally, length))
+}
+
+test "a run carries the remainders that a list drops" {
+  detector = Detector.non_paralyzable(1e-3)
+  run = run_of(detector, repeated(5, 20, 1.0))
+  expect run.tallies() == [20, 21, 20, 21, 20]
+  expect run.entries.all(entry => entry.figures(3) == "20.408 (0, 4.563, 4.563)")
+  expect detector.true_tallies([20, 20, 20, 20, 20], 1.0) == [20, 20, 20, 20, 20]
+  expect run_of(Detector.non_paralyzable(1.0), repeated(4, 1, 3.0)).tallies() == [2, 1, 2, 1]
+}
+
+test "a hybrid detector's run carries its remainders" {
+  run = run_of(Detector.hybrid(100e-6, 2e-6, 0.3), repeated(100, 2000, 1.0))
+  expect run.tallies()[..6] == [2543, 2542, 2543, 2543, 2543, 2542]
+  expect run.tallies().sum() == 254_273
+  expect run.entries.all(entry => entry.figures(2) == "2542.73 (14.97, 58, 59.9)")
+}
+
+test "a million small tallies lose nothing to rounding" {
+  tallies = run_of(Detector.non_paralyzable(200e-6), repeated(1_000_000, 10, 0.1)).tallies()
+  expect tallies.all(tally => tally == 10 or tally == 11)
+  expect tallies[..5] == [10, 10, 11, 10, 10]
+  expect tallies.sum() == 10_204_082
+}
+
+// Returns the whole number nearest to a fraction, with halves going up.
+fn nearest(numerator: Int, denominator: Int) -> Int {
+  (2 * numerator + denominator) / (2 * denominator)
+}
+
+// With whole-number times, a non-paralyzable correction is exactly tally * length / live time. Each
+// of these divides 5040, so the model can add corrections exactly, and they often make a half.
+const live_times: List<Int> = [1, 2, 3, 4, 5, 6, 7, 10, 12, 16, 140, 720, 1008, 5040]
+
+type Step = counted(u8, u8) | empty | saturated | negative
+
+test "a run agrees with whole-number arithmetic" (steps: List<Step>, scale: u8) {
+  (dead_time, exponent) = (1 + Int(scale % 7), -Int(scale % 10))
+  pairs = steps.map(step => match step {
+    :counted(tally, pick) => (Int(tally), Int(tally) * dead_time + live_times[pick % 14])
+    :empty => (0, 1)
+    :saturated => (3, 3 * dead_time)
+    :negative => (-1, 1)
+  })
+
+  run = run_of(
+    Detector.non_paralyzable(F64.from_decimal(dead_time, exponent)),
+    pairs.map(((tally, length)) => (tally, F64.from_decimal(length, exponent))),
+  )
+
+  expect run.entries.size == steps.size
+  var exact = 0, total = 0
+  for i, (tally, length) in pairs {
+    expect (run.entries[i] is :refused(_)) == (steps[i] is :saturated | :negative)
+    if run.entries[i] is :corrected(correction) {
+      exact += tally * length * 5040 / (length - tally * dead_time)
+      total += correction.tally
+      expect total == nearest(exact, 5040)
+    }
+  }
+}
+
+test "every half in a long run goes up, however small its parts and however its times round" {
+  (live_time, exponent) = (each(2, 6, 1000, 14_002), each(-9, -6, -1, 0))
+  detector = Detector.non_paralyzable(F64.from_decimal(1, exponent))
+  run = run_of(detector, repeated(30_000, 1, F64.from_decimal(1 + live_time, exponent)))
+  var total = 0
+  for i, tally in run.tallies() {
+    total += tally
+    expect total == nearest((i + 1) * (1 + live_time), live_time)
+  }
+}
+
+test "a run of one interval rounds a half as the list call does" {
+  (tally, odd, exponent) = (each(1, 7, 999_999_937), each(1, 25, 19_999_999), each(-7, -1, 0))
+  length = F64.from_decimal(tally * (2 * tally + odd), exponent)
+  for shortfall in 0..40 {
+    dead_time = F64.from_decimal(odd, exponent) * (1.0 - F64(shortfall) * F64.epsilon() / 2.0)
+    expect_same_alone(Detector.non_paralyzable(dead_time), tally, length)
+  }
+}
+
+test "the allowance for halves doesn't build up over a run" {
+  // Floats hold each of the first corrections exactly, but their allowances would add up to 0.19.
+  // The last ones lose 0.4999 and then 0.0001.
+  busy = repeated(100, 1 << 40, F64(1 << 41))
+  run = run_of(Detector.non_paralyzable(1.0), busy + [(1, 1.0 + 1.0 / 0.4999), (1, 10_001.0)])
+  expect run.tallies() == List.filled(100, 1 << 41) + [1, 2]
+}
+
+test "a count that a large allowance added is given back, but not from what was measured" {
+  // The exact corrections end in 134.33, and then are 0, 1.000001 and 1001.001.
+  run = run_of(Detector.non_paralyzable(1e-6), [(999_933, 1.0), (0, 1.0), (1, 1.0), (1000, 1.0)])
+  expect run.tallies() == [14_924_373_135, 0, 1, 1000]
+}
+
+test "a tally that no float can hold keeps every count in a run" {
+  pairs = [((1 << 53) + 1, 1.0), ((1 << 62) + 1, 1.0)]
+  expect run_of(Detector.non_paralyzable(each(0.0, 1e-40)), pairs).tallies()
+    == [(1 << 53) + 1, (1 << 62) + 1]
+}
+
+// Each row is a fraction, a tally, a length and the counting uncertainty for a dead time of 2e-6.
+// They were worked out to 80 digits with Python's mpmath, from the formula that's in README.md.
+const counting_references: List<(F64, Int, F64, F64)> = [
+  (0.0, 499999, 1.0, 353553037.0317069),
+  (1e-12, 499000, 1.0, 353221.77828263404),
+  (0.001, 45000, 0.1, 36351.754103814135),
+  (0.25, 1, 0.1, 10.000200005750198),
+  (0.25, 300000, 3.0, 235.44612972231104),
+  (0.5, 200000, 1.0, 2613.793319767653),
+  (0.9, 15, 0.0001, 77705.8492100546),
+  (1.0, 180000, 1.0, 2592.270407208645),
+]
+
+test "the counting uncertainty matches a high-precision reference, in any unit of time" {
+  (fraction, tally, length, expected) = each(counting_references)
+  unit = 1.0.ldexp(each(-700, 0, 700))
+  detector = Detector.hybrid(2e-6 * unit, 0.0, fraction).assume_low_branch()
+  uncertainty = run_of(detector, [(tally, length * unit)]).entries[0].correction().uncertainty
+
+  // The reading's own rounding counts for more as the live time runs out.
+  tolerance = 1e-14 / (1.0 - F64(tally) / length / unit / detector.max_measured_rate())
+  expect (uncertainty.counting * unit).is_near(expected, expected * tolerance)
+  expect uncertainty.combined == uncertainty.counting
+}
+
+test "a non-paralyzable counting uncertainty is the rate over the tally's root, up to saturation" {
+  length = 100.0 * (1.0 + 0.5.powi(each(0..=49)))
+  correction = run_of(Detector.non_paralyzable(1.0), [(100, length)]).entries[0].correction()
+  expect correction.uncertainty.counting.is_near(correction.rate / 10.0, correction.rate * 1e-15)
+}
+
+test "at the peak, the counting uncertainty is huge or infinite, and never NaN" {
+  (dead_time, share) = (each(1e-200, 1.0, 1e200), each(0.0, 0.01))
+  var infinite = 0
+  for percent in 1..=100 {
+    detector =
+      Detector.hybrid(dead_time, dead_time * share, F64(percent) / 100.0).assume_low_branch()
+    var length = 1.0 / detector.max_measured_rate()
+    if 1.0 / length > detector.max_measured_rate() { length = length.nextafter(F64.infinity()) }
+    correction = run_of(detector, [(1, length)]).entries[0].correction()
+    expect_sound(correction.uncertainty)
+    expect correction.uncertainty.counting > 1e6 * correction.rate
+    if correction.uncertainty.counting == F64.infinity() { infinite += 1 }
+  }
+
+  expect infinite > 0
 }

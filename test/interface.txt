@@ -27,7 +27,8 @@ pub fn Detector.true_rate(self, measured: F64) -> Estimate fails Refusal
 pub fn Detector.true_tallies(self, tallies: [Int], interval: F64) -> List<Int> fails Refusal | RefusedTally
 run.stet (part of deadtime)
 pub data Interval { tally: Int, length: F64 }
-pub data Correction { tally: Int, rate: F64 }
+pub data Uncertainty { dead_time: F64, counting: F64, combined: F64 }
+pub data Correction { tally: Int, rate: F64, uncertainty: Uncertainty }
 pub type Entry = corrected(Correction) | refused(Refusal)
 pub data Run { entries: List<Entry> }
 pub fn Detector.true_run(self, intervals: [Interval]) -> Run fails Refusal

@@ -1,0 +1,51 @@
+// Rounds a series of amounts to whole numbers, carrying each remainder on to the next.
+
+must only panic explicitly
+
+// The remainder is a whole number of parts, so that adding to it never rounds.
+const parts_per_count = 1 << 62
+
+// The most that earlier amounts' allowances can add up to. Without a limit, they would take a long
+// run's total further and further past half a count.
+const max_carried_allowance = 1e-6
+
+internal type Carry {
+  remainder: Int,  // The amounts so far less the whole numbers that they were given, in parts.
+  allowance: F64,
+}
+  claim -parts_per_count <= @remainder < parts_per_count / 2
+  claim 0.0 <= @allowance <= max_carried_allowance
+
+internal fn Carry.new() -> Carry { Carry { remainder: 0, allowance: 0.0 } }
+
+// Returns the whole number that brings the total so far nearest to the amounts so far, or none if
+// it's too large. Halves go up. The allowance is how far rounding may have left this amount short,
+// and a total that's within the allowances of a half counts as one.
+internal fn Carry.round(edit self, amount: F64, allowance: F64) -> Int? {
+  proved require amount >= 0.0, 0.0 <= allowance < 0.25
+
+  // Nothing was added, so nothing is due, even if the allowance has grown since the last rounding.
+  if amount == 0.0 { return 0 }
+
+  whole = try amount.to_int()
+  half = to_parts(0.5 - (@allowance + allowance))
+  remainder = @remainder + to_parts(amount - amount.floor())
+
+  // An earlier amount's large allowance may have left the total too high. That's given back as soon
+  // as it can be without a negative result.
+  can_give_back = remainder < half - parts_per_count and whole > 0
+  extra = if remainder >= half { 1 } else if can_give_back { -1 } else { 0 }
+  rounded = try whole.checked_add(extra)
+  @remainder = remainder - extra * parts_per_count
+  @allowance = min(@allowance + allowance, max_carried_allowance)
+  rounded
+}
+
+// This rounds up, or many tiny fractions that make a half could fall short of it.
+fn to_parts(fraction: F64) -> Int {
+  proved require 0.0 <= fraction <= 1.0
+  claim 0 <= result <= parts_per_count
+  claim if fraction <= 0.5 { result <= parts_per_count / 2 }
+
+  (fraction * F64(parts_per_count)).ceil().to_int() else panic("a fraction is from 0 to 1")
+}
