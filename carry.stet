@@ -41,6 +41,9 @@ internal fn Carry.round(edit self, amount: F64, allowance: F64) -> Int? {
   rounded
 }
 
+// Returns what has to be added to the whole numbers so far to get the amounts so far.
+internal fn Carry.owed(self) -> F64 { F64(@remainder) / F64(parts_per_count) }
+
 // This rounds up, or many tiny fractions that make a half could fall short of it.
 fn to_parts(fraction: F64) -> Int {
   proved require 0.0 <= fraction <= 1.0

@@ -6,6 +6,7 @@ pub module
 
 part run
 
+import math { ExactSum }
 import ./carry { Carry }
 import ./curve
 

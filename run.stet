@@ -18,12 +18,23 @@ pub data Correction { tally: Int, rate: F64, uncertainty: Uncertainty }
 
 pub type Entry = corrected(Correction) | refused(Refusal)
 
-// There's an entry for each interval, in the same order.
-pub data Run { entries: List<Entry> }
+// The totals of a run's corrected entries. They're biased low if the intervals that were left out
+// were the busiest.
+pub data Summary {
+  measured_total: Int,
+  corrected_total: Int,
+  length: F64,
+  mean_rate: F64,  // This comes from the exact corrections, and not from the rounded total.
+  uncertainty: Uncertainty,  // This is the mean rate's.
+  left_out: Size,
+}
+
+// There's an entry for each interval, in the same order, and a summary if any was corrected.
+pub data Run { entries: List<Entry>, summary: Summary? }
 
 // Corrects each interval of a run. One that can't be corrected gets a refused entry, and changes no
 // other. Remainders are carried, so the corrected tallies so far always add up to the whole number
-// nearest to the exact corrections so far.
+// nearest to the exact corrections so far. A total that doesn't fit fails the whole run.
 pub fn Detector.true_run(self, intervals: [Interval]) -> Run fails Refusal uses nothing {
   @check_branch()
 
@@ -42,7 +53,35 @@ pub fn Detector.true_run(self, intervals: [Interval]) -> Run fails Refusal uses 
     entries.push(:corrected(Correction { tally, rate: estimate.rate, uncertainty }))
   }
 
-  Run { entries }
+  summary = summarize(intervals, entries, carry.owed())
+  Run { entries, summary }
+}
+
+// The remainder is what the exact corrections add up to, less the corrected tallies.
+fn summarize(intervals: [Interval], entries: [Entry], remainder: F64) -> Summary? fails Refusal {
+  proved require entries.size == intervals.size
+
+  left_out = entries.count(entry => entry is :refused(_))
+  if left_out == entries.size { return none }
+
+  // The uncertainties are added in counts, whose squares fit in a float whatever the unit of time.
+  var measured_total = 0, corrected_total = 0, lengths = ExactSum.new()
+  var from_dead_time = 0.0, counting_variance = 0.0
+  for i, interval in intervals {
+    :corrected(correction) = entries[i] else continue
+    measured_total = measured_total.checked_add(interval.tally) else fail :too_large
+    corrected_total = corrected_total.checked_add(correction.tally) else fail :too_large
+    lengths.add(interval.length)
+    from_dead_time += correction.uncertainty.dead_time * interval.length
+    from_counting = correction.uncertainty.counting * interval.length
+    counting_variance += from_counting * from_counting
+  }
+
+  length = lengths.value()
+  mean_rate = (F64(corrected_total) + remainder) / length
+  if not (length.is_finite() and mean_rate.is_finite()) { fail :too_large }
+  uncertainty = uncertainty_of(from_dead_time / length, counting_variance.sqrt() / length)
+  Summary { measured_total, corrected_total, length, mean_rate, uncertainty, left_out }
 }
 
 // Returns an interval's loss and true rate. It refuses what the list call would, and also a true

@@ -23,12 +23,21 @@ fn Entry.figures(self, places: Int) -> Text {
   figures(@correction().rate, @correction().uncertainty, places)
 }
 
+fn Run.totals(self) -> Summary { @summary else panic("the run has no summary") }
+
+fn Run.summary_text(self, places: Int) -> Text {
+  Summary { measured_total, corrected_total, length, mean_rate, uncertainty, left_out } = @totals()
+  mean = figures(mean_rate, uncertainty, places)
+  "{measured_total} to {corrected_total} in {length} at {mean}, {left_out} left out"
+}
+
 test "a run's intervals can differ in length" {
   run = run_of(Detector.non_paralyzable(100e-6, 2e-6), [(5000, 1.0), (0, 0.5), (4000, 2.0)])
   expect run.tallies() == [10_000, 0, 5000]
   expect run.entries.map(entry => entry.correction().rate) == [10_000.0, 0.0, 2500.0]
   expect run.entries.map(entry => entry.figures(2))
     == ["10000 (200, 141.42, 244.95)", "0 (0, 0, 0)", "2500 (12.5, 39.53, 41.46)"]
+  expect run.summary_text(2) == "9000 to 15000 in 3.5 at 4285.71 (64.29, 46.29, 79.22), 0 left out"
 }
 
 test "a refused interval keeps its place, and the rest of the run is corrected" {
@@ -47,6 +56,7 @@ test "a refused interval keeps its place, and the rest of the run is corrected" 
     :refused(:invalid_interval(0.0)),
   ]
   expect run.tallies() == [20, 0, 21]
+  expect run.summary_text(3) == "40 to 41 in 3 at 13.605 (0, 2.151, 2.151), 3 left out"
 }
 
 test "a paralyzable detector's run needs the low-branch call, whatever is in it" {
@@ -63,12 +73,15 @@ test "a paralyzable detector's run is corrected after the low-branch call" {
   expect run.entries[0].figures(1) == "259171.1 (906.7, 605.9, 1090.5)"
   expect run.entries[2].figures(1) == "489402.2 (4690.9, 1565.2, 4945.1)"
   expect run.entries[1] is :refused(:above_maximum(maximum)) and maximum.to_fixed(1) == "367879.4"
+  expect run.summary_text(1)
+    == "350000 to 503872 in 1.5 at 335914.8 (2168.1, 659.8, 2266.3), 1 left out"
 }
 
-test "a run can be empty, or have nothing that can be corrected" {
+test "a run with no corrected entry has no summary" {
   detector = Detector.non_paralyzable(1e-3)
-  expect run_of(detector, []) == Run { entries: [] }
-  expect run_of(detector, [(1000, 1.0)]) == Run { entries: [:refused(:above_maximum(1000.0))] }
+  expect run_of(detector, []) == Run { entries: [], summary: none }
+  expect run_of(detector, [(1000, 1.0)])
+    == Run { entries: [:refused(:above_maximum(1000.0))], summary: none }
 }
 
 // Checks a run of one interval against the list call and the rate call.
@@ -159,6 +172,7 @@ test "a run carries the remainders that a list drops" {
   run = run_of(detector, repeated(5, 20, 1.0))
   expect run.tallies() == [20, 21, 20, 21, 20]
   expect run.entries.all(entry => entry.figures(3) == "20.408 (0, 4.563, 4.563)")
+  expect run.totals().corrected_total == 102
   expect detector.true_tallies([20, 20, 20, 20, 20], 1.0) == [20, 20, 20, 20, 20]
   expect run_of(Detector.non_paralyzable(1.0), repeated(4, 1, 3.0)).tallies() == [2, 1, 2, 1]
 }
@@ -168,13 +182,18 @@ test "a hybrid detector's run carries its remainders" {
   expect run.tallies()[..6] == [2543, 2542, 2543, 2543, 2543, 2542]
   expect run.tallies().sum() == 254_273
   expect run.entries.all(entry => entry.figures(2) == "2542.73 (14.97, 58, 59.9)")
+  expect run.summary_text(2) == "200000 to 254273 in 100 at 2542.73 (14.97, 5.8, 16.05), 0 left out"
 }
 
 test "a million small tallies lose nothing to rounding" {
-  tallies = run_of(Detector.non_paralyzable(200e-6), repeated(1_000_000, 10, 0.1)).tallies()
+  run = run_of(Detector.non_paralyzable(200e-6), repeated(1_000_000, 10, 0.1))
+  tallies = run.tallies()
   expect tallies.all(tally => tally == 10 or tally == 11)
   expect tallies[..5] == [10, 10, 11, 10, 10]
   expect tallies.sum() == 10_204_082
+  expect run.totals().corrected_total == 10_204_082
+  expect run.totals().length == 100_000.0
+  expect run.totals().mean_rate.is_near(100.0 / 0.98, 1e-13)
 }
 
 // Returns the whole number nearest to a fraction, with halves going up.
@@ -297,6 +316,110 @@ test "at the peak, the counting uncertainty is huge or infinite, and never NaN" 
     expect_sound(correction.uncertainty)
     expect correction.uncertainty.counting > 1e6 * correction.rate
     if correction.uncertainty.counting == F64.infinity() { infinite += 1 }
+  }
+
+  expect infinite > 0
+}
+
+test "a run whose total doesn't fit is refused whole" {
+  detector = Detector.non_paralyzable(0.0)
+  huge = 5_000_000_000_000_000_000
+  expect run_of(detector, [(huge, 1.0)]).tallies() == [huge]
+  expect run_of(detector, repeated(2, huge, 1.0)) fails :too_large
+  expect run_of(detector, repeated(2, 1, 1e308)) fails :too_large
+
+  // Only the corrected total overflows here.
+  expect run_of(Detector.non_paralyzable(1.0), repeated(2, huge / 2, F64(huge))) fails :too_large
+}
+
+test "a run's total is accepted right up to the largest Int" {
+  // The small interval loses 0.3 events, and the large one 0.1 or 0.3.
+  largest = Int.max_value()
+  detector = Detector.non_paralyzable(1.0)
+  small = (1, 1.0 + 1.0 / 0.3)
+  square = F64(largest) * F64(largest)
+  expect run_of(detector, [small, (largest - 1, square / 0.1)]).totals().corrected_total == largest
+  expect run_of(detector, [small, (largest - each(0, 1), square / 0.3)]) fails :too_large
+}
+
+test "an interval that's too large by itself is left out, and doesn't refuse the run" {
+  run = run_of(Detector.non_paralyzable(1e-20), [(7, 1.0), (Int.max_value(), 1.0), (-1, 1e308)])
+  expect run.entries[1] == :refused(:too_large)
+  expect run.summary_text(2) == "7 to 7 in 1 at 7 (0, 2.65, 2.65), 2 left out"
+}
+
+test "a summary is the same in any unit of time" {
+  unit = 1.0.ldexp(each(-900, 900))
+  pairs = [(5000, 1.0), (0, 0.5), (4000, 2.0)]
+  expected = run_of(Detector.hybrid(5e-5, 2e-6, 0.3), pairs).totals()
+  summary = run_of(
+    Detector.hybrid(5e-5 * unit, 2e-6 * unit, 0.3),
+    pairs.map(((tally, length)) => (tally, length * unit)),
+  ).totals()
+
+  expect figures(summary.mean_rate * unit, summary.uncertainty.times(unit), 9)
+    == figures(expected.mean_rate, expected.uncertainty, 9)
+}
+
+fn Uncertainty.times(self, factor: F64) -> Uncertainty {
+  Uncertainty {
+    dead_time: @dead_time * factor,
+    counting: @counting * factor,
+    combined: @combined * factor,
+  }
+}
+
+// Checks what has to be true of every run, and that refused intervals change nothing else.
+fn expect_sound_run(detector: Detector, intervals: [Interval]) {
+  run = detector.true_run(intervals) catch :too_large {
+    // One of the totals has to be near its limit.
+    kept = intervals.filter(interval => detector.true_run([interval]).summary is not none)
+    alone = kept.map(interval => detector.true_run([interval]).totals())
+    expect alone.sum(summary => F64(summary.corrected_total)) > 9.2e18
+      or alone.sum(summary => summary.length) > 1.79e308
+    return
+  }
+
+  var kept = List<Interval>(), exact = 0.0, total = 0
+  for i, interval in intervals {
+    :corrected(correction) = run.entries[i] else continue
+    kept.push(interval)
+    exact += correction.rate * interval.length
+    total += correction.tally
+    expect F64(total).is_near(exact, 0.5 + 1e-12 * exact)
+    expect_sound(correction.uncertainty)
+  }
+
+  without_refused = detector.true_run(kept)
+  expect without_refused.entries == run.entries.filter(entry => entry is :corrected(_))
+  expect without_refused.summary == run.summary.map(summary => Summary { ..summary, left_out: 0 })
+  if run.summary is some(summary) {
+    expect (summary.mean_rate * summary.length).is_near(exact, 1e-12 * exact)
+    expect_sound(summary.uncertainty)
+  }
+}
+
+test "any run on any detector is sound" (detector: Detector, intervals: List<Interval>) {
+  expect_sound_run(detector.assume_low_branch(), intervals)
+}
+
+test "a busy run under any model is sound" (percent: u8, pairs: List<(i16, u8)>) {
+  expect_sound_run(
+    Detector.hybrid(1e-4, 2e-6, F64(percent % 101) / 100.0).assume_low_branch(),
+    pairs.map(((tally, tenths)) => Interval { tally, length: F64(tenths) / 10.0 }),
+  )
+}
+
+test "an infinite uncertainty makes the summary's infinite, however little its interval weighs" {
+  var infinite = 0
+  for percent in 1..100 {
+    detector = Detector.hybrid(1e-200, 1e-202, F64(percent) / 100.0)
+    run = run_of(detector, [(1, 1.0 / detector.max_measured_rate()), (0, 1e300)])
+    expect_sound(run.totals().uncertainty)
+    if run.entries[0] is :corrected(first) and first.uncertainty.counting == F64.infinity() {
+      infinite += 1
+      expect run.totals().uncertainty == first.uncertainty
+    }
   }
 
   expect infinite > 0

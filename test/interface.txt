@@ -30,5 +30,13 @@ pub data Interval { tally: Int, length: F64 }
 pub data Uncertainty { dead_time: F64, counting: F64, combined: F64 }
 pub data Correction { tally: Int, rate: F64, uncertainty: Uncertainty }
 pub type Entry = corrected(Correction) | refused(Refusal)
-pub data Run { entries: List<Entry> }
+pub data Summary {
+  measured_total: Int,
+  corrected_total: Int,
+  length: F64,
+  mean_rate: F64,
+  uncertainty: Uncertainty,
+  left_out: Size,
+}
+pub data Run { entries: List<Entry>, summary: Summary? }
 pub fn Detector.true_run(self, intervals: [Interval]) -> Run fails Refusal
