@@ -23,6 +23,7 @@ internal fn Carry.new() -> Carry { Carry { remainder: 0, allowance: 0.0 } }
 // and a total that's within the allowances of a half counts as one.
 internal fn Carry.round(edit self, amount: F64, allowance: F64) -> Int? {
   proved require amount >= 0.0, 0.0 <= allowance < 0.25
+  claim if result is some(rounded) { rounded >= 0 and (amount > 0.0 or rounded == 0) }
 
   // Nothing was added, so nothing is due, even if the allowance has grown since the last rounding.
   if amount == 0.0 { return 0 }

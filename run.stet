@@ -36,30 +36,86 @@ pub data Run { entries: List<Entry>, summary: Summary? }
 // other. Remainders are carried, so the corrected tallies so far always add up to the whole number
 // nearest to the exact corrections so far. A total that doesn't fit fails the whole run.
 pub fn Detector.true_run(self, intervals: [Interval]) -> Run fails Refusal uses nothing {
+  claim @is_two_valued() == (fails Refusal.two_valued)
+  claim if not @is_two_valued() { succeeds or fails Refusal.too_large }
+  claim if succeeds { result.entries.size == intervals.size }
+  claim if succeeds {
+    every i, interval in intervals { @is_entry_for(interval, result.entries[i]) }
+  }
+
+  claim if succeeds { is_summary_of(intervals, result.entries, result.summary) }
+
   @check_branch()
 
   var entries = List<Entry>(), carry = Carry.new()
-  for interval in intervals {
-    (loss, estimate) = @solve_interval(interval) catch reason {
-      entries.push(:refused(reason))
-      continue
-    }
+  for at, interval in intervals {
+    invariant entries.size == at
+    invariant every i in 0..at { @is_entry_for(intervals[i], entries[i]) }
 
-    // This tally fits by itself, so if the carry makes it overflow, the run's total does too.
-    lost = F64(interval.tally) * loss
-    added = carry.round(lost, half_allowance(lost, loss)) else fail :too_large
-    tally = interval.tally.checked_add(added) else fail :too_large
-    uncertainty = uncertainty_of(estimate.uncertainty, @counting_uncertainty(interval, loss))
-    entries.push(:corrected(Correction { tally, rate: estimate.rate, uncertainty }))
+    entries.push(@next_entry(interval, edit carry))
   }
 
   summary = summarize(intervals, entries, carry.owed())
   Run { entries, summary }
 }
 
+// Fails only if the run's total is too large.
+fn Detector.next_entry(self, interval: Interval, edit carry: Carry) -> Entry fails Refusal {
+  proved require not @is_two_valued()
+  claim if succeeds { @is_entry_for(interval, result) } else { fails Refusal.too_large }
+
+  (loss, estimate) = @solve_interval(interval) catch reason { return :refused(reason) }
+
+  // This tally fits by itself, so if the carry makes it overflow, the run's total does too.
+  lost = F64(interval.tally) * loss
+  added = carry.round(lost, half_allowance(lost, loss)) else fail :too_large
+  tally = interval.tally.checked_add(added) else fail :too_large
+  uncertainty = uncertainty_of(estimate.uncertainty, @counting_uncertainty(interval, loss))
+  :corrected(Correction { tally, rate: estimate.rate, uncertainty })
+}
+
+// Whether the entry agrees with what the list call and the rate call give for its interval alone.
+spec fn Detector.is_entry_for(self, interval: Interval, entry: Entry) -> Bool {
+  opaque
+
+  Interval { tally, length } = interval
+  if @is_two_valued() { return false }
+  if not (0.0 < length < F64.infinity()) { return entry is :refused(:invalid_interval(_)) }
+  match entry {
+    :refused(reason) => @is_true_reason(reason, tally, length)
+      and not (@true_tally(tally, length) returns _ and @true_rate(F64(tally) / length) returns _)
+    :corrected(correction) => correction.tally >= tally >= 0
+      and (tally > 0 or correction.tally == 0)
+      and not @cannot_show(F64(tally) / length)
+      and @true_tally(tally, length) returns _
+      and @true_rate(F64(tally) / length) returns estimate
+      and identical(correction.rate, estimate.rate)
+      and identical(correction.uncertainty.dead_time, estimate.uncertainty)
+  }
+}
+
+spec fn Entry.tally(self) -> Int {
+  if self is :corrected(correction) { correction.tally } else { 0 }
+}
+
+// Whether the summary's whole numbers cover just the corrected entries.
+spec fn is_summary_of(intervals: [Interval], entries: [Entry], summary: Summary?) -> Bool {
+  if entries.size != intervals.size { return false }
+  totals = summary else return every entry in entries { entry is :refused(_) }
+  totals.left_out == entries.count(entry => entry is :refused(_))
+    and totals.left_out < entries.size
+    and totals.corrected_total == entries.sum(entry => entry.tally())
+    and totals.measured_total
+      == range_list(0, entries.size)
+        .sum(i => if entries[i] is :corrected(_) { intervals[i].tally } else { 0 })
+    and totals.length.is_finite()
+    and totals.mean_rate.is_finite()
+}
+
 // The remainder is what the exact corrections add up to, less the corrected tallies.
 fn summarize(intervals: [Interval], entries: [Entry], remainder: F64) -> Summary? fails Refusal {
   proved require entries.size == intervals.size
+  claim if succeeds { is_summary_of(intervals, entries, result) } else { fails Refusal.too_large }
 
   left_out = entries.count(entry => entry is :refused(_))
   if left_out == entries.size { return none }
@@ -89,6 +145,18 @@ fn summarize(intervals: [Interval], entries: [Entry], remainder: F64) -> Summary
 fn Detector.solve_interval(self, interval: Interval) -> (F64, Estimate) fails Refusal {
   proved require not @is_two_valued()
   claim if succeeds { result.0 >= 0.0 and F64(interval.tally) * result.0 >= 0.0 }
+  claim if succeeds and interval.tally == 0 { F64(interval.tally) * result.0 == 0.0 }
+  claim if fails reason { @is_entry_for(interval, :refused(reason)) }
+  claim if succeeds {
+    0.0 < interval.length < F64.infinity() and interval.tally >= 0
+  }
+
+  claim if succeeds { not @cannot_show(F64(interval.tally) / interval.length) }
+  claim if succeeds { @true_tally(interval.tally, interval.length) returns _ }
+  claim if succeeds {
+    @true_rate(F64(interval.tally) / interval.length) returns estimate
+      and identical(estimate, result.1)
+  }
 
   check_interval(interval.length)
   measured = measured_rate(interval.tally, interval.length)
