@@ -10,11 +10,23 @@ const parts_per_count = 1 << 62
 const max_carried_allowance = 1e-6
 
 internal type Carry {
-  remainder: Int,  // The amounts so far less the whole numbers that they were given, in parts.
+  // The amounts so far less the whole numbers that they were given, in parts.
+  internal readonly remainder: Int,
   allowance: F64,
 }
-  claim -parts_per_count <= @remainder < parts_per_count / 2
+  claim is_rounding_error(@remainder, 751_000)
   claim 0.0 <= @allowance <= max_carried_allowance
+
+// Whether rounding cost under half a count, and added no more than this many millionths of one.
+internal spec fn is_rounding_error(parts: Int, millionths: Int) -> Bool {
+  2 * parts < 1 << 62 and -parts * 1_000_000 <= millionths * (1 << 62)
+}
+
+// An amount that fits in an Int, rounded up to a whole number of parts.
+internal spec fn parts_in(amount: F64) -> Int {
+  fraction = ((amount - amount.floor()) * F64(1 << 62)).ceil()
+  (amount.to_int() else 0) * (1 << 62) + (fraction.to_int() else 0)
+}
 
 internal fn Carry.new() -> Carry { Carry { remainder: 0, allowance: 0.0 } }
 
@@ -24,6 +36,13 @@ internal fn Carry.new() -> Carry { Carry { remainder: 0, allowance: 0.0 } }
 internal fn Carry.round(edit self, amount: F64, allowance: F64) -> Int? {
   proved require amount >= 0.0, 0.0 <= allowance < 0.25
   claim if result is some(rounded) { rounded >= 0 and (amount > 0.0 or rounded == 0) }
+  claim if result is some(rounded) {
+    @remainder == old @remainder + parts_in(amount) - rounded * (1 << 62)
+  }
+
+  claim if allowance <= 1e-6 and is_rounding_error(old @remainder, 500_003) {
+    is_rounding_error(@remainder, 500_003)
+  }
 
   // Nothing was added, so nothing is due, even if the allowance has grown since the last rounding.
   if amount == 0.0 { return 0 }
@@ -50,6 +69,8 @@ fn to_parts(fraction: F64) -> Int {
   proved require 0.0 <= fraction <= 1.0
   claim 0 <= result <= parts_per_count
   claim if fraction <= 0.5 { result <= parts_per_count / 2 }
+  claim if fraction >= 0.2499 { result * 1000 >= 249 * parts_per_count }
+  claim if fraction >= 0.4999979 { result * 1_000_000 >= 499_997 * parts_per_count }
 
   (fraction * F64(parts_per_count)).ceil().to_int() else panic("a fraction is from 0 to 1")
 }

@@ -45,12 +45,27 @@ pub fn Detector.true_run(self, intervals: [Interval]) -> Run fails Refusal uses 
 
   claim if succeeds { is_summary_of(intervals, result.entries, result.summary) }
 
+  // At every point in the run, rounding has cost under half a count, and added at most a half and
+  // the allowance for halves. That's tiny unless an interval is extreme.
+  spec is_usual = every interval in intervals { not @is_extreme(interval) }
+  spec most_added = if is_usual { 500_003 } else { 751_000 }
+  claim if succeeds {
+    every end in 0..=intervals.size {
+      is_rounding_error(@parts_owed(intervals[..end], result.entries[..end]), most_added)
+    }
+  }
+
   @check_branch()
 
   var entries = List<Entry>(), carry = Carry.new()
   for at, interval in intervals {
     invariant entries.size == at
     invariant every i in 0..at { @is_entry_for(intervals[i], entries[i]) }
+    invariant carry.remainder == @parts_owed(intervals[..at], entries)
+    invariant is_rounding_error(carry.remainder, most_added)
+    invariant every end in 0..=at {
+      is_rounding_error(@parts_owed(intervals[..end], entries[..end]), most_added)
+    }
 
     entries.push(@next_entry(interval, edit carry))
   }
@@ -63,6 +78,13 @@ pub fn Detector.true_run(self, intervals: [Interval]) -> Run fails Refusal uses 
 fn Detector.next_entry(self, interval: Interval, edit carry: Carry) -> Entry fails Refusal {
   proved require not @is_two_valued()
   claim if succeeds { @is_entry_for(interval, result) } else { fails Refusal.too_large }
+  claim if succeeds {
+    carry.remainder == old carry.remainder + @exact_parts(interval) - result.tally() * (1 << 62)
+  }
+
+  claim if not @is_extreme(interval) and is_rounding_error(old carry.remainder, 500_003) {
+    is_rounding_error(carry.remainder, 500_003)
+  }
 
   (loss, estimate) = @solve_interval(interval) catch reason { return :refused(reason) }
 
@@ -92,6 +114,36 @@ spec fn Detector.is_entry_for(self, interval: Interval, entry: Entry) -> Bool {
       and identical(correction.rate, estimate.rate)
       and identical(correction.uncertainty.dead_time, estimate.uncertainty)
   }
+}
+
+// An interval's exact correction, in 2^-62 of a count. It's 0 if the interval is refused.
+spec fn Detector.exact_parts(self, interval: Interval) -> Int {
+  opaque
+
+  if not @is_two_valued() and @solve_interval(interval) returns (loss, _) {
+    interval.tally * (1 << 62) + parts_in(F64(interval.tally) * loss)
+  } else {
+    0
+  }
+}
+
+// The exact corrections less the corrected tallies, in 2^-62 of a count.
+spec fn Detector.parts_owed(self, intervals: [Interval], entries: [Entry]) -> Int {
+  @exact_total(intervals) - entries.sum(entry => entry.tally()) * (1 << 62)
+}
+
+spec fn Detector.exact_total(self, intervals: [Interval]) -> Int {
+  last = intervals.last() else return 0
+  @exact_total(intervals[..intervals.size - 1]) + @exact_parts(last)
+}
+
+// Whether the interval's lost events, times its true rate over its measured one, are over 10^9.
+spec fn Detector.is_extreme(self, interval: Interval) -> Bool {
+  opaque
+
+  not @is_two_valued()
+    and @solve_interval(interval) returns (loss, _)
+    and F64(interval.tally) * loss * (1.0 + loss) > 1e9
 }
 
 spec fn Entry.tally(self) -> Int {
@@ -144,18 +196,20 @@ fn summarize(intervals: [Interval], entries: [Entry], remainder: F64) -> Summary
 // rate that doesn't fit.
 fn Detector.solve_interval(self, interval: Interval) -> (F64, Estimate) fails Refusal {
   proved require not @is_two_valued()
+  spec shown = F64(interval.tally) / interval.length
   claim if succeeds { result.0 >= 0.0 and F64(interval.tally) * result.0 >= 0.0 }
   claim if succeeds and interval.tally == 0 { F64(interval.tally) * result.0 == 0.0 }
+  claim if succeeds { result.1.rate == shown + shown * result.0 }
+
   claim if fails reason { @is_entry_for(interval, :refused(reason)) }
   claim if succeeds {
     0.0 < interval.length < F64.infinity() and interval.tally >= 0
   }
 
-  claim if succeeds { not @cannot_show(F64(interval.tally) / interval.length) }
+  claim if succeeds { not @cannot_show(shown) }
   claim if succeeds { @true_tally(interval.tally, interval.length) returns _ }
   claim if succeeds {
-    @true_rate(F64(interval.tally) / interval.length) returns estimate
-      and identical(estimate, result.1)
+    @true_rate(shown) returns estimate and identical(estimate, result.1)
   }
 
   check_interval(interval.length)
