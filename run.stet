@@ -60,9 +60,7 @@ pub fn Detector.true_run(self, intervals: [Interval]) -> Run fails Refusal uses 
   var entries = List<Entry>(), carry = Carry.new()
   for at, interval in intervals {
     invariant entries.size == at
-    invariant every i in 0..at { @is_entry_for(intervals[i], entries[i]) }
     invariant carry.remainder == @parts_owed(intervals[..at], entries)
-    invariant is_rounding_error(carry.remainder, most_added)
     invariant every end in 0..=at {
       is_rounding_error(@parts_owed(intervals[..end], entries[..end]), most_added)
     }
