@@ -1,6 +1,6 @@
 import system { FakeLog, FakeStdout }
 
-test "the demo prints its corrections and its two refusals" {
+test "the demo prints its corrections, its refusals and a run" {
   var stdout = FakeStdout.new()
   code = with Console = edit stdout, Log = FakeLog.new() { main() }
   expect code == 0
@@ -10,5 +10,9 @@ test "the demo prints its corrections and its two refusals" {
     "the tally at index 1 was refused: no true rate gives this reading: the model's maximum is 4670.284575486181",
     "scintillator: a paralyzable detector gives the same reading at two true rates",
     "with a weak source: 259171 per second",
+    "2543 at 2543 ± 60",
+    "refused: no true rate gives this reading: the model's maximum is 4670.284575486181",
+    "3558 at 1779 ± 34",
+    "6101 at 2034 ± 31, with 1 left out",
   ]
 }
