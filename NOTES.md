@@ -25,8 +25,9 @@
 - The first tally that's refused fails the whole list.
 - In a run, an interval is refused for the reason that the list call gives for it alone, so a bad length comes before a negative tally. It changes no other entry, and the summary leaves it out.
 - In a run, the corrected tallies so far add up to the whole number nearest to the exact corrections so far, with halves going up. The remainder passes over refused entries, a tally of 0 stays 0, and a run of one interval gets the list call's tally.
-- Floats limit that in three ways:
+- Floats limit that in four ways:
   - Each interval's lost events are worked out in floats, to about 15 digits, and to fewer near the maximum. Like intervals err alike, so a total's last digits aren't certain once a run has lost some 10^14 events, or has an interval very near the maximum.
-  - A sum that rounding can't tell from a half counts as a half. Each interval gets the list call's allowance for that, and also those of the intervals before it, up to a millionth of a count in all, so that they can't build up. Once a run has lost about 10^9 events, an exact half may therefore go down.
+  - A sum that rounding can't tell from a half counts as a half. Each interval gets the list call's allowance for that, and also those of the intervals before it, but no more than 0.0001 of a count from them, so that they can't build up. So an exact half may go down once the run's lost events, each times (true rate / measured rate), pass about 10^11.
+  - An interval that passes that by itself can take the total up to 0.751 too high, as the 999,933 counts above do. The excess is given back by the next entry that can spare a count without falling below its measured tally.
   - The remainder is kept in whole units of 2^-62 of a count, so carrying it adds under 10^-12 of a count in a million intervals.
 - A run is refused whole as `:too_large` if a total doesn't fit in an Int, or its length or mean rate in an F64. An uncertainty that overflows is infinite, and refuses nothing. None is ever negative or NaN.

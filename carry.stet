@@ -6,8 +6,9 @@ must only panic explicitly
 const parts_per_count = 1 << 62
 
 // The most that earlier amounts' allowances can add up to. Without a limit, they would take a long
-// run's total further and further past half a count.
-const max_carried_allowance = 1e-6
+// run's total further and further past half a count. With a much lower one, the halves in a busy
+// run would go down.
+const max_carried_allowance = 1e-4
 
 internal type Carry {
   // The amounts so far less the whole numbers that they were given, in parts.
@@ -40,8 +41,8 @@ internal fn Carry.round(edit self, amount: F64, allowance: F64) -> Int? {
     @remainder == old @remainder + parts_in(amount) - rounded * (1 << 62)
   }
 
-  claim if allowance <= 1e-6 and is_rounding_error(old @remainder, 500_003) {
-    is_rounding_error(@remainder, 500_003)
+  claim if allowance <= 1e-4 and is_rounding_error(old @remainder, 500_300) {
+    is_rounding_error(@remainder, 500_300)
   }
 
   // Nothing was added, so nothing is due, even if the allowance has grown since the last rounding.
@@ -70,7 +71,7 @@ fn to_parts(fraction: F64) -> Int {
   claim 0 <= result <= parts_per_count
   claim if fraction <= 0.5 { result <= parts_per_count / 2 }
   claim if fraction >= 0.2499 { result * 1000 >= 249 * parts_per_count }
-  claim if fraction >= 0.4999979 { result * 1_000_000 >= 499_997 * parts_per_count }
+  claim if fraction >= 0.49979 { result * 1_000_000 >= 499_700 * parts_per_count }
 
   (fraction * F64(parts_per_count)).ceil().to_int() else panic("a fraction is from 0 to 1")
 }

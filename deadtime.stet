@@ -318,7 +318,7 @@ fn lost_events(tally: Int, loss: F64) -> Int? {
 // Returns how far the lost events may fall short of a half and still count as one.
 fn half_allowance(lost: F64, loss: F64) -> F64 {
   claim if lost >= 0.0 and loss >= 0.0 { 0.0 <= result < 0.25 }
-  claim if 0.0 <= lost * (1.0 + loss) <= 1e9 { result <= 1e-6 }
+  claim if 0.0 <= lost * (1.0 + loss) <= 1e11 { result <= 1e-4 }
 
   // A true half can come out just short of one, so whatever rounding can't tell from a half counts
   // as one. The reading's error grows by 1 + loss on its way here. Once it reaches a quarter, a

@@ -48,7 +48,7 @@ pub fn Detector.true_run(self, intervals: [Interval]) -> Run fails Refusal uses 
   // At every point in the run, rounding has cost under half a count, and added at most a half and
   // the allowance for halves. That's tiny unless an interval is extreme.
   spec is_usual = every interval in intervals { not @is_extreme(interval) }
-  spec most_added = if is_usual { 500_003 } else { 751_000 }
+  spec most_added = if is_usual { 500_300 } else { 751_000 }
   claim if succeeds {
     every end in 0..=intervals.size {
       is_rounding_error(@parts_owed(intervals[..end], result.entries[..end]), most_added)
@@ -80,8 +80,8 @@ fn Detector.next_entry(self, interval: Interval, edit carry: Carry) -> Entry fai
     carry.remainder == old carry.remainder + @exact_parts(interval) - result.tally() * (1 << 62)
   }
 
-  claim if not @is_extreme(interval) and is_rounding_error(old carry.remainder, 500_003) {
-    is_rounding_error(carry.remainder, 500_003)
+  claim if not @is_extreme(interval) and is_rounding_error(old carry.remainder, 500_300) {
+    is_rounding_error(carry.remainder, 500_300)
   }
 
   (loss, estimate) = @solve_interval(interval) catch reason { return :refused(reason) }
@@ -135,13 +135,13 @@ spec fn Detector.exact_total(self, intervals: [Interval]) -> Int {
   @exact_total(intervals[..intervals.size - 1]) + @exact_parts(last)
 }
 
-// Whether the interval's lost events, times its true rate over its measured one, are over 10^9.
+// Whether the interval's lost events, times its true rate over its measured one, are over 10^11.
 spec fn Detector.is_extreme(self, interval: Interval) -> Bool {
   opaque
 
   not @is_two_valued()
     and @solve_interval(interval) returns (loss, _)
-    and F64(interval.tally) * loss * (1.0 + loss) > 1e9
+    and F64(interval.tally) * loss * (1.0 + loss) > 1e11
 }
 
 spec fn Entry.tally(self) -> Int {

@@ -222,13 +222,18 @@ test "a run agrees with whole-number arithmetic" (steps: List<Step>, scale: u8) 
   )
 
   expect run.entries.size == steps.size
-  var exact = 0, total = 0
+  var exact = 0, total = 0, strain = 0.0
   for i, (tally, length) in pairs {
     expect (run.entries[i] is :refused(_)) == (steps[i] is :saturated | :negative)
     if run.entries[i] is :corrected(correction) {
-      exact += tally * length * 5040 / (length - tally * dead_time)
+      live_time = length - tally * dead_time
+      exact += tally * length * 5040 / live_time
       total += correction.tally
-      expect total == nearest(exact, 5040)
+
+      // This is the lost events times true rate / measured rate, whose limit is in NOTES.md.
+      strain += F64(tally * (length - live_time) * length) / F64(live_time * live_time)
+      if strain <= 1e11 { expect total == nearest(exact, 5040) }
+      expect (F64(total * 5040 - exact) / 5040.0).abs() <= 0.5 + 2e-15 * strain
     }
   }
 }
@@ -244,6 +249,15 @@ test "every half in a long run goes up, however small its parts and however its 
   }
 }
 
+test "a half goes up in a run that's close to saturation" {
+  // The exact corrections add up to 16,030,342.5, which floats make over a millionth too low.
+  pairs = repeated(5, 253, 1522e-9) + repeated(159, 255, 1534e-9) + [(1, 10e-9)]
+  expect run_of(Detector.non_paralyzable(6e-9), pairs).totals().corrected_total == 16_030_343
+
+  // These are 1.5 and 20,001, though floats make the second one 20,000.99999994.
+  expect run_of(Detector.non_paralyzable(1.0), [(1, 3.0), (1, 1.00005)]).tallies() == [2, 20_001]
+}
+
 test "a run of one interval rounds a half as the list call does" {
   (tally, odd, exponent) = (each(1, 7, 999_999_937), each(1, 25, 19_999_999), each(-7, -1, 0))
   length = F64.from_decimal(tally * (2 * tally + odd), exponent)
@@ -255,9 +269,9 @@ test "a run of one interval rounds a half as the list call does" {
 
 test "the allowance for halves doesn't build up over a run" {
   // Floats hold each of the first corrections exactly, but their allowances would add up to 0.19.
-  // The last ones lose 0.4999 and then 0.0001.
+  // The last ones lose 0.4998 and then 0.0002.
   busy = repeated(100, 1 << 40, F64(1 << 41))
-  run = run_of(Detector.non_paralyzable(1.0), busy + [(1, 1.0 + 1.0 / 0.4999), (1, 10_001.0)])
+  run = run_of(Detector.non_paralyzable(1.0), busy + [(1, 1.0 + 1.0 / 0.4998), (1, 5001.0)])
   expect run.tallies() == List.filled(100, 1 << 41) + [1, 2]
 }
 
@@ -380,13 +394,17 @@ fn expect_sound_run(detector: Detector, intervals: [Interval]) {
     return
   }
 
-  var kept = List<Interval>(), exact = 0.0, total = 0
+  var kept = List<Interval>(), exact = 0.0, total = 0, error = 0.0
   for i, interval in intervals {
     :corrected(correction) = run.entries[i] else continue
     kept.push(interval)
-    exact += correction.rate * interval.length
+    events = correction.rate * interval.length
+    exact += events
+
+    // See NOTES.md.
+    if interval.tally > 0 { error += 2e-15 * events * (events / F64(interval.tally)) }
     total += correction.tally
-    expect F64(total).is_near(exact, 0.5 + 1e-12 * exact)
+    expect F64(total).is_near(exact, 0.5 + min(error, 0.251) + 1e-12 * exact)
     expect_sound(correction.uncertainty)
   }
 
