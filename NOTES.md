@@ -15,7 +15,7 @@
 
 ## Other rules
 - Under every model, a reading of 1 / dead time, or within 4 epsilons (about 9 parts in 10^16) below it, is refused as `:above_maximum`. Rounding can't tell it from a saturated detector. So the maximum itself is refused if the paralyzable fraction is 0, or under about 3 × 10^-31, and is otherwise accepted.
-- Near the maximum the uncertainty grows without bound, and may be infinite. It's 0 whenever the dead time's is.
+- Near the maximum an uncertainty grows without bound, and may be infinite. The one from the dead time is 0 whenever the dead time's own is.
 - A dead time of 0 is allowed, and loses nothing.
 - `:two_valued` comes before any other refusal, even for a reading of 0, an empty list or run, or a dead time of 0.
 - A rate, a tally, a dead time or an uncertainty that's negative or not finite is refused, and so is an interval that isn't finite and above 0.

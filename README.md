@@ -32,10 +32,57 @@ With a true rate n, a dead time τ and a paralyzable fraction f:
 |-|-|
 | `true_rate(measured)` | An `Estimate`, with the true `rate` and the `uncertainty` that σ gives it. That's to first order, and leaves out counting statistics. |
 | `true_tallies(tallies, interval)` | Each interval's corrected tally, rounded to the nearest whole number, with halves going up. The interval is real time, and not live time. |
+| `true_run(intervals)` | A `Run`, with an entry for each `Interval` and a summary. See below. |
 | `max_measured_rate()` | The model's maximum. A reading above it is refused. |
 | `assume_low_branch()` | The same detector, allowed to take the lower of a paralyzable reading's two true rates. |
 
 A correction that can't be made fails with a `Refusal`. If one tally is the cause, the list fails with a `RefusedTally`, which has its index and the reason.
+
+## A whole run
+`true_run` takes intervals of any lengths, in real time, and refuses them one by one. It also gives error bars, and keeps the part of the correction that rounding each tally alone would drop.
+
+```stet
+import lab/deadtime { Detector, Interval }
+
+fn main() {
+  run = Detector.non_paralyzable(100e-6, 2e-6).true_run([
+    Interval { tally: 5000, length: 1.0 },
+    Interval { tally: 6000, length: 0.5 },
+    Interval { tally: 4000, length: 2.0 },
+  ])
+
+  for entry in run.entries {
+    match entry {
+      :corrected(correction) => Console.print("{correction.tally}")  // 10000, and later 5000
+      :refused(reason) => Console.print("{reason}")  // The second is above the maximum.
+    }
+  }
+
+  if run.summary is some(summary) {
+    mean = "{summary.mean_rate.to_fixed(0)} ± {summary.uncertainty.combined.to_fixed(0)}"
+    Console.print("{mean}, with {summary.left_out} left out")  // 5000 ± 92, with 1 left out
+  }
+}
+```
+
+A refused entry has the reason that `true_tallies` gives for that interval alone, or `:too_large` if its true rate overflows. A corrected one has a `tally`, the true `rate`, and that rate's `uncertainty` in three parts:
+
+| Part | What it is |
+|-|-|
+| `dead_time` | The one that `true_rate` gives. |
+| `counting` | √(kF) / T times the slope of the true rate n against the measured rate m, for a tally k and a length T. F is 1 − 2fmτ − exp(−fnτ) × (1 − 1 / (1 + (1 − f)nτ)²). |
+| `combined` | The root of their squares' sum. |
+
+An interval's exact correction is its true rate times its length. Remainders are carried, so at each corrected entry the tallies so far add up to the whole number nearest to the exact corrections so far, with halves going up. NOTES.md gives the limits that floats put on that.
+
+The `summary` covers only the corrected entries, and is none if there are none. It has their `measured_total`, `corrected_total` and `length`, their `mean_rate` with its `uncertainty`, and how many intervals were `left_out`. The mean is the exact corrections' sum over the length. Its uncertainties weigh each entry's by its length: the counting ones are independent and add as squares, while the dead time ones share one cause and add plainly.
+
+The whole run fails with `:two_valued` like any other call, or with `:too_large` if a total doesn't fit.
+
+There are three limits to keep in mind:
+- **Left-out intervals bias a summary low** if they were the busiest, as saturated ones are.
+- **The counting uncertainty is poor for tallies of a few.** A tally of 0 gets 0.
+- **Totals come out high by about the dead time over an interval's length,** as a share of the total. So merge very short intervals first.
 
 ## The low branch
 A paralyzable detector gives the same reading for a weak source as for one that swamps it, so every correction fails with `:two_valued`. If you're sure that the true rate is at most 1/τ, say so:
@@ -55,14 +102,17 @@ limits src/main.stet
 
 ## What's proved
 - Each model accepts exactly the arguments that are possible, keeps all of them, and starts without the low-branch assumption.
-- A paralyzable detector, or a hybrid one whose f is exactly 1, refuses every rate and every list until `assume_low_branch` is called, and no other detector is refused as `:two_valued`. The solver is only reached past that check. These proofs cover today's calls, and only a script guards against a new one.
+- A paralyzable detector, or a hybrid one whose f is exactly 1, refuses every rate, list and run until `assume_low_branch` is called, and no other detector is refused as `:two_valued`. The solver is only reached past that check. These proofs cover today's calls, and only a script guards against a new one.
 - No rate or tally is corrected if it's above `max_measured_rate()`, or within rounding of 1/τ, which no model reaches. An `:above_maximum` refusal is only given for those, and holds the maximum. That's 1/τ for a non-paralyzable detector, and infinite for any with no dead time. That it's right in the other cases is only tested.
 - Apart from those refusals, a valid rate or tally is corrected, or else refused as `:too_large`. That this only happens on overflow is only tested.
 - A true rate is finite and never below the measured one, and a corrected tally is a whole number that's never below the measured tally.
 - A corrected list is as long as its input, and each item is the correction of the tally in the same place. A `RefusedTally` names the first one that can't be corrected.
 - A non-paralyzable reading of up to 99% of the maximum is never refused, and its true rate gives it back to 1 part in 10^12. That's for dead times from 10^-15 to 10^3 and readings from 10^-9 to 10^15.
 - For the same dead times and share of the maximum, a non-paralyzable tally is never refused, and its correction is within 0.52 of what the model's formula gives in floats. That's for tallies from 1 to 10^9 and intervals from 10^-6 to 10^9.
-- The uncertainty is 0 if the dead time's is.
+- The uncertainty from the dead time is 0 if the dead time's is.
+- A run has an entry for each interval, in its place. It's corrected just when the list call would correct that interval alone and `true_rate` its rate, and a refusal's reason is true of it. A corrected tally is never below the measured one, and 0 stays 0. The rate and its dead time uncertainty are `true_rate`'s.
+- At every entry of a run of any length, the tallies so far are less than 0.5 below the corrections so far, and at most 0.5003 above. That becomes 0.751 above if any one interval's lost events, times its true rate over its measured one, exceed 10^11. The corrections here are the measured tallies plus the lost events as floats give them, each rounded up to 2^-62 of a count. How close those are to the model's is only tested.
+- A run has a summary just when an entry was corrected. Its two totals are those of the corrected entries, `left_out` counts the others, and its length and mean are finite. A whole run is only refused as `:two_valued` or `:too_large`. That the second only happens on overflow is only tested.
 - The solver ends, and never goes past the peak that it works out. No index or integer sum can go out of range.
 
 ## What's only tested
@@ -70,7 +120,10 @@ limits src/main.stet
 - Their maximum matches a search of the curve and a high-precision reference.
 - The uncertainty matches its formula, finite differences and a 50-digit reference, and is huge or infinite at the peak.
 - A corrected tally is the whole number nearest to its true rate times the interval, and exact halves go up, even if the times are decimals that a float can't hold. NOTES.md gives the limits that rounding puts on that.
+- A run of one interval gets the list call's tally or its exact refusal, and a refused interval changes no other entry.
+- A run's tallies match exact fractions, halves included, and a million intervals lose nothing.
+- The counting uncertainty matches an 80-digit reference. The combined one, and the summary's length, mean and uncertainties, match worked examples. No uncertainty is negative or NaN, even at the peak.
 - The bans stop a program from building, and a program can't set the assumption itself or call the solver (test/ban.sh).
 - The package offers nothing but what's listed in test/interface.txt, so a new way to the low branch can't be added unnoticed (test/interface.sh).
 
-One thing is checked at run time: the solver would panic if it worked out a negative loss of events at the curve's peak.
+Two things are checked at run time. The solver would panic if it worked out a negative loss of events at the curve's peak, and a run would if a fraction of a count didn't fit in its remainder.
