@@ -61,6 +61,8 @@ pub fn Detector.true_run(self, intervals: [Interval]) -> Run fails Refusal uses 
   for at, interval in intervals {
     invariant entries.size == at
     invariant carry.remainder == @parts_owed(intervals[..at], entries)
+
+    // The carry keeps each new remainder in bounds, and earlier entries never change.
     invariant every end in 0..=at {
       is_rounding_error(@parts_owed(intervals[..end], entries[..end]), most_added)
     }
