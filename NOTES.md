@@ -1,7 +1,7 @@
 # Notes
 
 ## Open questions
-- **What if an interval's corrected tally fits, but its true rate doesn't?** That takes over 10^308 events per second, as with 1 count in 1e-308 s at a dead time of 9e-309 s. The list call gives a tally, 10, so the ticket would have a run correct it too. But a run's entry has a rate, and an infinite one would break rule 3. So that entry is refused as `:too_large`, as `true_rate` refuses its rate.
+- **Should a line carry the low-branch assumption?** The ticket wants whoever reads my line to get my answers "with nothing more to do". For a paralyzable detector on which I called `assume_low_branch`, that would correct their readings with no marked call in their program, even in a lab that bans it, which breaks rule 1. So a line holds only the three numbers. That detector reads back as `:two_valued` until the reader makes the marked call too, and then gives my answers. The other models' answers don't depend on the assumption, so only their `is_low_branch_assumed` field differs.
 
 ## Rules that must always hold
 1. A paralyzable detector's reading, list or run is never corrected unless I made the marked low-branch call, and my lab can ban that call.
@@ -12,6 +12,8 @@
 6. My corrected list has the same length and order as the list that I gave.
 7. Rounding never costs my run, or adds to it, more than half a count, however long it is. The limits that floats put on this are below.
 8. Every interval of my run has its entry, in its place: refused, or a whole number never below what I measured.
+9. My detector's numbers come back from its line exactly, to the last bit.
+10. A line that's malformed or impossible is refused, and never guessed at.
 
 ## Other rules
 - Under every model, a reading of 1 / dead time, or within 4 epsilons (about 9 parts in 10^16) below it, is refused as `:above_maximum`. Rounding can't tell it from a saturated detector. So the maximum itself is refused if the paralyzable fraction is 0, or under about 3 × 10^-31, and is otherwise accepted.
@@ -31,3 +33,6 @@
   - An interval that passes that by itself can take the total up to 0.751 too high, as the 999,933 counts above do. The excess is given back by the next entry that can spare a count without falling below its measured tally.
   - The remainder is kept in whole units of 2^-62 of a count, so carrying it adds under 10^-12 of a count in a million intervals.
 - A run is refused whole as `:too_large` if a total doesn't fit in an Int, or its length or mean rate in an F64. An uncertainty that overflows is infinite, and refuses nothing. None is ever negative or NaN.
+- A number in a line is read as the nearest F64, and that's what is judged possible or not. So `1e-999` is 0, `-1e-999` is -0, and a fraction of `1.00000000000000001` is 1. One that's too large, such as `1e999`, is well formed, and is refused as an impossible, infinite value.
+- A number in a line may leave out the digits on one side of its point, as in `.5` and `5.`, and its exponent may start with `e` or `E`. Names are in lower case. A negative zero is written as `-0`, so that it keeps its sign.
+- Any of Unicode's white space is ignored around a line, but only spaces and tabs separate its parts. So a line break inside it makes a malformed part.
