@@ -11,10 +11,12 @@ cp "$package/package.stet" .
 stet add "$package" lab/deadtime
 cp package.stet unlimited
 
+imports='lab/deadtime { Detector }'
+
 # Builds a program that corrects one reading with the detector $1, under a ban on $2 if it's given.
 build() {
   cat > src/main.stet <<END
-import lab/deadtime { Detector }
+import $imports
 
 fn main() { Console.print($1.true_rate(2e5).rate.to_fixed(0)) }
 END
@@ -45,6 +47,7 @@ for ban in lab/deadtime.Detector.assume_low_branch 'other opt-outs'; do
 done
 
 expect_banned "$hybrid" lab/deadtime.Detector.hybrid
+expect_rate 250000 'Detector.non_paralyzable(1e-6)' lab/deadtime.Detector.hybrid
 
 # Nor can a program get around the ban by setting the field itself.
 if build '(Detector { ..Detector.paralyzable(1e-6), is_low_branch_assumed: true })'; then exit 1; fi
@@ -71,3 +74,21 @@ fn main() { Console.print(curve.low_branch_loss(0.2, 1.0).to_fixed(3)) }
 END
 if stet check > log 2>&1; then echo "a program can call the solver"; exit 1; fi
 grep -q '^src/main.stet:3:.*not-listed' log
+
+# A program that reads lines builds under the ban, and still can't take the low branch.
+imports='lab/deadtime/calibration { from_line }'
+paralyzable_line='from_line("dead_time=1e-6 fraction=1")'
+hybrid_line='from_line("dead_time=1e-6 fraction=0.5")'
+
+expect_rate 259171 "$paralyzable_line.assume_low_branch()"
+for ban in lab/deadtime.Detector.assume_low_branch 'other opt-outs'; do
+  expect_banned "$paralyzable_line.assume_low_branch()" "$ban"
+  expect_rate 256536 "$hybrid_line" "$ban"
+  build "$paralyzable_line" "$ban" || { cat log; exit 1; }
+  if ./program > log 2>&1; then echo "a paralyzable detector's line gave a rate"; exit 1; fi
+  grep -q 'two true rates' log
+done
+
+# Nor does a line get around a ban on the hybrid model.
+if build "$hybrid_line" lab/deadtime.Detector.hybrid; then echo "a line got past the ban"; exit 1; fi
+grep -q 'over-limits: lab/deadtime/calibration uses lab/deadtime.Detector.hybrid' log

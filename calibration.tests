@@ -1,0 +1,135 @@
+import ./deadtime { Interval }
+
+fn number_bits(detector: Detector) -> List<u64> {
+  numbers = [detector.dead_time, detector.dead_time_uncertainty, detector.paralyzable_fraction]
+  numbers.map(number => number.bits())
+}
+
+fn expect_tube(detector: Detector) {
+  estimate = detector.true_rate(2000.0)
+  expect (estimate.rate.to_fixed(2), estimate.uncertainty.to_fixed(2)) == ("2542.73", "14.97")
+  expect detector.true_tallies([12, 0, 250, 400], interval: 0.1) == [12, 0, 344, 783]
+}
+
+test "a line reads as the detector that it describes" {
+  detector = from_line("dead_time=100e-6 uncertainty=2e-6 fraction=0.3")
+  expect detector == Detector.hybrid(100e-6, 2e-6, 0.3)
+  expect_tube(detector)
+}
+
+test "parts come in any order, and a missing uncertainty is 0" {
+  detector = from_line("  fraction=0\tdead_time=0.001\r\n")
+  expect number_bits(detector) == number_bits(Detector.non_paralyzable(0.001))
+  expect detector.max_measured_rate() == 1000.0
+
+  run = detector.true_run(List.filled(5, Interval { tally: 20, length: 1.0 }))
+  tallies = run.entries.filter_map(entry => if entry is :corrected(correction) {
+    some(correction.tally)
+  } else {
+    none
+  })
+
+  expect tallies == [20, 21, 20, 21, 20]
+}
+
+test "a line can give a paralyzable detector, or one with no dead time" {
+  expect from_line("dead_time=1e-6 fraction=1").max_measured_rate().to_fixed(1) == "367879.4"
+  expect from_line("dead_time=0 fraction=+0.5").max_measured_rate() == F64.infinity()
+}
+
+test "a paralyzable detector's line needs the low-branch call, and can't stand in for it" {
+  detector = from_line("dead_time=1e-6 fraction={each("1", "0.99999999999999999")}")
+  expect detector.true_rate(2e5) fails :two_valued
+  expect detector.assume_low_branch().true_rate(2e5).rate.to_fixed(1) == "259171.1"
+  expect from_line("dead_time=1e-6 fraction=1 low_branch=1") fails InvalidLine.unknown_name(
+    "low_branch=1"
+  )
+}
+
+test "any white space around a line is ignored" {
+  space = each("", " \t ", "\n", "\r\n", "\u{b}\u{c}", "\u{a0}\u{2028}")
+  expect from_line("{space}dead_time=1 \t fraction=0{space}") == Detector.non_paralyzable(1.0)
+}
+
+test "only spaces and tabs separate parts" {
+  line = "dead_time=1{each("\n", "\r\n", "\u{c}", "\u{a0}", ",", ";", "")}fraction=0"
+  expect from_line(line) fails InvalidLine.malformed_part(quoted) and quoted == line
+}
+
+test "a value is any decimal number, and is read as the nearest float" {
+  (text, value) = each(
+    ("007", 7.0),
+    (".5", 0.5),
+    ("5.", 5.0),
+    ("+1.5E+3", 1500.0),
+    ("-0", -0.0),
+    ("1e-999", 0.0),
+    ("-1e-999", -0.0),
+    ("0e99999999999999999999", 0.0),
+    ("9007199254740993", 9007199254740992.0),
+    ("9007199254740993.00000000000000000001", 9007199254740994.0),
+  )
+
+  expect from_line("dead_time={text} fraction=0").dead_time.bits() == value.bits()
+}
+
+test "nothing else is a value" {
+  words = ["", "nan", "inf", "-inf", "Infinity", "0x1", "1_0", "1f", "30%", "\"1\"", "１", "−1"]
+  pieces = [".", "-", "e5", "1e", "1e+", "1e1.5", "1.2.3", "--1", "+-1", "=1", "1=", "1e999s"]
+  part = "{each("dead_time", "uncertainty", "fraction")}={each(words[..] + pieces)}"
+  expect from_line(part) fails InvalidLine.malformed_part(quoted) and quoted == part
+}
+
+test "the leftmost bad part is refused, before anything that's missing or impossible" {
+  (line, refusal) = each<(Str, InvalidLine)>(
+    ("dead_time=100us fraction=0", :malformed_part("dead_time=100us")),
+    ("deadtime=1e-4 fraction=0", :unknown_name("deadtime=1e-4")),
+    ("dead_time=1e-4 fraction=0 dead_time=1e-4", :repeated_name("dead_time=1e-4")),
+    ("dead_time=1e-4 fraction=0,3", :malformed_part("fraction=0,3")),
+    ("dead_time = 1e-4 fraction=0", :malformed_part("dead_time")),
+    ("dead_time=nan fraction=0", :malformed_part("dead_time=nan")),
+    ("dead_time=-1 fraction=", :malformed_part("fraction=")),
+    ("uncertainty=0 uncertainty=1 oops", :repeated_name("uncertainty=1")),
+    ("fraction=0 oops fraction=1", :malformed_part("oops")),
+    ("dead_time=1e999 Fraction=0", :unknown_name("Fraction=0")),
+    ("dead_time=1 fraction=0 =1", :unknown_name("=1")),
+    ("dead_time=1 fraction=0 # tube", :malformed_part("#")),
+  )
+
+  expect from_line(line) fails InvalidLine(found) and found == refusal
+}
+
+test "a missing dead time is refused, and then a missing fraction" {
+  expect from_line(
+    each("", " \r\n", "fraction=2", "uncertainty=0")
+  ) fails InvalidLine.missing_dead_time
+  expect from_line(
+    each("dead_time=-1", "dead_time=1e999 uncertainty=0")
+  ) fails InvalidLine.missing_fraction
+}
+
+test "an impossible value is refused as it is when a detector is made" {
+  (line, refusal) = each<(Str, InvalidDetector)>(
+    ("dead_time=-1e-6 fraction=0", :dead_time(-1e-6)),
+    ("dead_time=1e-6 fraction=1.5", :paralyzable_fraction(1.5)),
+    ("fraction=2 uncertainty=-1 dead_time=1e-6", :dead_time_uncertainty(-1.0)),
+    ("fraction=2 uncertainty=-1 dead_time=1e999", :dead_time(F64.infinity())),
+    ("dead_time=1 fraction=-1e999", :paralyzable_fraction(-F64.infinity())),
+  )
+
+  expect from_line(line) fails InvalidDetector(found) and found == refusal
+}
+
+fn refusal_text(line: Str) -> Text {
+  _ = from_line(line) catch refusal { return "{refusal}" }
+  "accepted"
+}
+
+test refusal_text {
+  "dead_time=100us"        => `"dead_time=100us" isn't a name, = and a decimal number with no unit`
+  "deadtime=1"             => `"deadtime=1" doesn't name dead_time, uncertainty or fraction`
+  "fraction=0 fraction=1"  => `"fraction=1" repeats a name`
+  ""                       => "the line has no dead_time"
+  "dead_time=1"            => "the line has no fraction"
+  "dead_time=1 fraction=2" => "the paralyzable fraction must be from 0 to 1, but is 2"
+}
