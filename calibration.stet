@@ -37,6 +37,20 @@ InvalidLine is Shown {
   }
 }
 
+// Writes the detector's three numbers, with no line ending, so that `from_line` gives back the same
+// bits. It leaves out the low-branch assumption, which each reader has to make for themselves.
+pub fn to_line(detector: Detector) -> Text uses nothing {
+  dead_time = decimal_text(detector.dead_time)
+  uncertainty = decimal_text(detector.dead_time_uncertainty)
+  fraction = decimal_text(detector.paralyzable_fraction)
+  "dead_time={dead_time} uncertainty={uncertainty} fraction={fraction}"
+}
+
+// A float prints with enough digits to come back exactly, but a negative zero loses its sign.
+fn decimal_text(value: F64) -> Text {
+  if value.bits() == (-0.0).bits() { "-0" } else { "{value}" }
+}
+
 // Reads a line of name=value parts, in any order, with spaces or tabs between them. It needs a
 // `dead_time` and a paralyzable `fraction`, and a missing `uncertainty` is 0. A paralyzable
 // detector still needs `assume_low_branch`, whoever wrote its line.

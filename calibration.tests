@@ -1,4 +1,5 @@
-import ./deadtime { Interval }
+import random
+import ./deadtime { Interval, Refusal }
 
 fn number_bits(detector: Detector) -> List<u64> {
   numbers = [detector.dead_time, detector.dead_time_uncertainty, detector.paralyzable_fraction]
@@ -15,6 +16,7 @@ test "a line reads as the detector that it describes" {
   detector = from_line("dead_time=100e-6 uncertainty=2e-6 fraction=0.3")
   expect detector == Detector.hybrid(100e-6, 2e-6, 0.3)
   expect_tube(detector)
+  expect_tube(from_line(to_line(detector)))
 }
 
 test "parts come in any order, and a missing uncertainty is 0" {
@@ -132,4 +134,71 @@ test refusal_text {
   ""                       => "the line has no dead_time"
   "dead_time=1"            => "the line has no fraction"
   "dead_time=1 fraction=2" => "the paralyzable fraction must be from 0 to 1, but is 2"
+}
+
+test "a written line has all three numbers in order, and no line ending" {
+  expect to_line(from_line("  fraction=0\tdead_time=0.001\r\n"))
+    == "dead_time=0.001 uncertainty=0 fraction=0"
+}
+
+fn expect_round_trip(detector: Detector) {
+  line = to_line(detector)
+  expect number_bits(from_line(line)) == number_bits(detector)
+  expect to_line(from_line(line)) == line
+}
+
+test "numbers that need every digit come back exactly" {
+  expect_round_trip(Detector.hybrid(0.30000000000000004, 5e-324, 0.9999999999999999))
+}
+
+test "a zero keeps its sign" {
+  expect_round_trip(Detector.hybrid(each(0.0, -0.0), each(0.0, -0.0), each(0.0, -0.0)))
+}
+
+test "the ends of every binary exponent's range come back exactly" {
+  for exponent in -1074..=1023 {
+    power = 1.0.ldexp(exponent)
+    for value in [power, power.nextafter(F64.infinity()), (power * 2.0).nextafter(0.0)] {
+      expect_round_trip(Detector.hybrid(value, value, if value <= 1.0 { value } else { 1.0 }))
+    }
+  }
+}
+
+// Returns a float from 0 to `highest`, with every pattern of bits as likely as any other.
+fn random_float(edit rng: random.Rng, highest: F64) -> F64 {
+  F64.from_bits(u64(rng.below(Int(highest.bits()) + 1)))
+}
+
+test "any detector's numbers come back exactly" (seed: Int) {
+  var rng = random.new(seed)
+  for _ in 0..50 {
+    dead_time = random_float(edit rng, F64.max_value())
+    uncertainty = random_float(edit rng, F64.max_value())
+    expect_round_trip(Detector.hybrid(dead_time, uncertainty, random_float(edit rng, 1.0)))
+  }
+}
+
+fn expect_same_answers(reader: Detector, writer: Detector) {
+  intervals = [Interval { tally: 200_000, length: 1.0 }, Interval { tally: 9, length: 1e-6 }]
+  expect reader.max_measured_rate() == writer.max_measured_rate()
+  expect reader.true_rate(2e5) == writer.true_rate(2e5)
+  expect reader.true_tallies([0, 20_000], 0.1) == writer.true_tallies([0, 20_000], 0.1)
+  expect reader.true_run(intervals) == writer.true_run(intervals)
+}
+
+test "a detector that isn't paralyzable gives its reader the same answers, whatever it assumed" {
+  detector = Detector.hybrid(1e-6, 2e-8, each(0.0, 0.3, 0.9999999999999999))
+  writer = each(detector, detector.assume_low_branch())
+  expect_same_answers(from_line(to_line(writer)), writer)
+}
+
+test "the writer's low-branch call doesn't stand in for the reader's" {
+  writer = Detector.paralyzable(1e-6, 2e-8).assume_low_branch()
+  expect to_line(writer) == "dead_time=0.000001 uncertainty=2e-8 fraction=1"
+
+  reader = from_line(to_line(writer))
+  expect reader.true_rate(2e5) fails :two_valued
+  expect reader.true_tallies([1], 1.0) fails Refusal.two_valued
+  expect reader.true_run([]) fails :two_valued
+  expect_same_answers(reader.assume_low_branch(), writer)
 }

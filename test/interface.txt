@@ -1,6 +1,7 @@
 calibration.stet
 pub type InvalidLine = | malformed_part(Text) | unknown_name(Text) | repeated_name(Text) | missing_dead_time | missing_fraction
 InvalidLine is Shown
+pub fn to_line(detector: Detector) -> Text
 pub fn from_line(line: Str) -> Detector fails InvalidLine | InvalidDetector
 deadtime.stet
 pub type InvalidDetector = dead_time(F64) | dead_time_uncertainty(F64) | paralyzable_fraction(F64)
