@@ -57,11 +57,39 @@ fn decimal_text(value: F64) -> Text {
 pub fn from_line(line: Str) -> Detector fails InvalidLine | InvalidDetector uses nothing {
   claim if succeeds { not result.is_low_branch_assumed }
 
-  var given = Given {}
-  for part in unicode.trim(line).split_in(separators) {
-    if not part.is_empty() { given.add(part) }
+  // A line is refused for its leftmost bad part, and then for what it lacks.
+  spec parts = unicode.trim(line).split_in(separators)
+  spec dead_time_given = value_named(parts, parts.size, "dead_time")
+  spec fraction_given = value_named(parts, parts.size, "fraction")
+  claim if not are_good(parts, parts.size) {
+    fails InvalidLine(problem)
+      and any at in 0..parts.size { are_good(parts, at) and is_true_of(problem, parts, at) }
+  } else if dead_time_given is none {
+    fails InvalidLine.missing_dead_time
+  } else if fraction_given is none {
+    fails InvalidLine.missing_fraction
   }
 
+  // Any other line gives just its own numbers, or is refused for the first that's impossible.
+  spec sigma = value_named(parts, parts.size, "uncertainty") else 0.0
+  claim if are_good(parts, parts.size)
+      and dead_time_given is some(tau)
+      and fraction_given is some(f) {
+    if not (0.0 <= tau < F64.infinity()) {
+      fails InvalidDetector.dead_time(value) and identical(value, tau)
+    } else if not (0.0 <= sigma < F64.infinity()) {
+      fails InvalidDetector.dead_time_uncertainty(value) and identical(value, sigma)
+    } else if not (0.0 <= f <= 1.0) {
+      fails InvalidDetector.paralyzable_fraction(value) and identical(value, f)
+    } else {
+      succeeds
+        and identical(result.dead_time, tau)
+        and identical(result.dead_time_uncertainty, sigma)
+        and identical(result.paralyzable_fraction, f)
+    }
+  }
+
+  given = read_parts(unicode.trim(line).split_in(separators))
   dead_time = given.dead_time else fail InvalidLine.missing_dead_time
   fraction = given.fraction else fail InvalidLine.missing_fraction
   Detector.hybrid(dead_time, given.uncertainty else 0.0, fraction)
@@ -69,6 +97,23 @@ pub fn from_line(line: Str) -> Detector fails InvalidLine | InvalidDetector uses
 
 // The values that a line's parts have given so far.
 type Given { dead_time: F64? = none, uncertainty: F64? = none, fraction: F64? = none }
+
+fn read_parts(parts: [Str]) -> Given fails InvalidLine {
+  claim succeeds == are_good(parts, parts.size)
+  claim if succeeds { result.is_from(parts, parts.size) }
+  claim if fails problem {
+    any at in 0..parts.size { are_good(parts, at) and is_true_of(problem, parts, at) }
+  }
+
+  var given = Given {}
+  for at, part in parts {
+    invariant are_good(parts, at) and given.is_from(parts, at)
+
+    if not part.is_empty() { given.add(part) }
+  }
+
+  given
+}
 
 fn Given.add(edit self, part: Str) fails InvalidLine {
   (name, some(text)) = part.cut('=') else fail :malformed_part(part)
@@ -86,10 +131,62 @@ fn Given.add(edit self, part: Str) fails InvalidLine {
 // Returns the float nearest to a decimal number, or none if the text isn't one. A number that's too
 // large is still well formed, so it becomes an infinity, which is later refused as impossible.
 fn decimal_value(text: Str) -> F64? {
+  claim (result is none) == (text.parse_float() fails :malformed)
+  claim if result is some(value) and value.is_finite() {
+    text.parse_float() returns nearest and identical(value, nearest)
+  }
+
   text.parse_float() catch problem {
     match problem {
       :malformed => return none
       :too_large => if text.starts_with("-") { -F64.infinity() } else { F64.infinity() }
     }
+  }
+}
+
+spec fn name_of(part: Str) -> [u8] { part.cut('=').0 }
+
+spec fn value_of(part: Str) -> F64? {
+  if part.cut('=').1 is some(text) { decimal_value(text) } else { none }
+}
+
+spec fn is_known(name: [u8]) -> Bool {
+  name == "dead_time" or name == "uncertainty" or name == "fraction"
+}
+
+// The value that the first `count` parts give to this name.
+spec fn value_named(parts: [Str], count: Int, name: [u8]) -> F64? {
+  if not (0 < count <= parts.size) { return none }
+  part = parts[count - 1]
+  if name_of(part) == name { value_of(part) } else { value_named(parts, count - 1, name) }
+}
+
+spec fn Given.is_from(self, parts: [Str], count: Int) -> Bool {
+  identical(@dead_time, value_named(parts, count, "dead_time"))
+    and identical(@uncertainty, value_named(parts, count, "uncertainty"))
+    and identical(@fraction, value_named(parts, count, "fraction"))
+}
+
+// Whether this part fails to give a value to a known name that had none. An empty one is only the
+// gap between two separators.
+spec fn is_bad(parts: [Str], at: Int) -> Bool {
+  if not (0 <= at < parts.size) or parts[at].size == 0 { return false }
+  name = name_of(parts[at])
+  not is_known(name) or value_of(parts[at]) is none or value_named(parts, at, name) is not none
+}
+
+spec fn are_good(parts: [Str], count: Int) -> Bool {
+  every at in 0..count { not is_bad(parts, at) }
+}
+
+// Whether the refusal quotes this part, and its reason is true of it.
+spec fn is_true_of(problem: InvalidLine, parts: [Str], at: Int) -> Bool {
+  if not (0 <= at < parts.size) or parts[at].size == 0 { return false }
+  part = parts[at]
+  match problem {
+    :malformed_part(quoted) => quoted == part and value_of(part) is none
+    :unknown_name(quoted) => quoted == part and not is_known(name_of(part))
+    :repeated_name(quoted) => quoted == part and value_named(parts, at, name_of(part)) is not none
+    :missing_dead_time | :missing_fraction => false
   }
 }
