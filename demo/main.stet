@@ -1,5 +1,6 @@
 // Corrects the readings of a Geiger tube and of a paralyzable scintillator.
 import deadtime { Correction, Detector, Interval }
+import deadtime/calibration
 
 fn main() {
   tube = Detector.hybrid(100e-6, dead_time_uncertainty: 2e-6, paralyzable_fraction: 0.3)
@@ -16,6 +17,10 @@ fn main() {
   Console.print("with a weak source: {weak.rate.to_fixed(0)} per second")
 
   print_run(tube)
+
+  line = calibration.to_line(tube)
+  Console.print("{line} gives {calibration.from_line(line).true_rate(2000.0).rate.to_fixed(0)}")
+  _ = calibration.from_line("dead_time=100us fraction=0") catch slip { Console.print("{slip}") }
 }
 
 fn print_run(tube: Detector) {

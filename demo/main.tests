@@ -1,6 +1,6 @@
 import system { FakeLog, FakeStdout }
 
-test "the demo prints its corrections, its refusals and a run" {
+test "the demo prints its corrections, its refusals, a run and a line" {
   var stdout = FakeStdout.new()
   code = with Console = edit stdout, Log = FakeLog.new() { main() }
   expect code == 0
@@ -14,5 +14,7 @@ test "the demo prints its corrections, its refusals and a run" {
     "refused: no true rate gives this reading: the model's maximum is 4670.284575486181",
     "3558 at 1779 ± 34",
     "6101 at 2034 ± 31, with 1 left out",
+    "dead_time=0.0001 uncertainty=0.000002 fraction=0.3 gives 2543",
+    `"dead_time=100us" isn't a name, = and a decimal number with no unit`,
   ]
 }
