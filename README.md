@@ -84,6 +84,31 @@ There are three limits to keep in mind:
 - **The counting uncertainty is poor for tallies of a few.** A tally of 0 gets 0.
 - **Totals come out high by about the dead time over an interval's length,** as a share of the total. So merge very short intervals first.
 
+## Sharing a calibration
+The module `calibration` writes a detector as one line of text, and reads it back.
+
+```stet
+import lab/deadtime/calibration
+
+fn main() {
+  tube = calibration.from_line("dead_time=100e-6 uncertainty=2e-6 fraction=0.3\n")
+  Console.print(tube.true_rate(2000.0).rate.to_fixed(0))  // 2543
+  Console.print(calibration.to_line(tube))  // dead_time=0.0001 uncertainty=0.000002 fraction=0.3
+}
+```
+
+A line has name=value parts in any order, with spaces or tabs between them, and white space around it is ignored. `dead_time` and the paralyzable `fraction` are required, and a missing `uncertainty` is 0. Each value is a decimal number with no unit, and may have a sign and an exponent. `to_line` writes all three in the order above, with no line ending, and with enough digits to come back to the last bit.
+
+`from_line` fails for the first of these that applies:
+
+| Fault | Failure |
+|-|-|
+| The leftmost bad part | An `InvalidLine` that quotes it: `:malformed_part`, or else `:unknown_name` or `:repeated_name` |
+| No dead time, and then no fraction | An `InvalidLine`: `:missing_dead_time` or `:missing_fraction` |
+| An impossible value | The `InvalidDetector` that `Detector.hybrid` gives |
+
+**A line doesn't carry the low-branch assumption,** since a file could then get around a lab's ban. A paralyzable detector that's read from a line refuses every correction until its reader calls `assume_low_branch`, even if its writer already had. Any other detector gives its reader the same answers at once.
+
 ## The low branch
 A paralyzable detector gives the same reading for a weak source as for one that swamps it, so every correction fails with `:two_valued`. If you're sure that the true rate is at most 1/τ, say so:
 
@@ -98,7 +123,7 @@ limits src/main.stet
   nobody may use lab/deadtime.Detector.assume_low_branch
 ```
 
-**A hybrid detector can be swamped too.** For any f between 0 and 1 its readings peak and then fall, and it gives the true rate below the peak without the marked call. To rule that out as well, add `nobody may use lab/deadtime.Detector.hybrid`. With f = 1 it's the paralyzable model, and is refused like it. An f that's only close to 1, as from a fit or from `0.7 + 0.2 + 0.1`, isn't refused.
+**A hybrid detector can be swamped too.** For any f between 0 and 1 its readings peak and then fall, and it gives the true rate below the peak without the marked call. To rule that out as well, add `nobody may use lab/deadtime.Detector.hybrid`. That also stops a program that imports `calibration`, since a line can describe a hybrid. With f = 1 it's the paralyzable model, and is refused like it. An f that's only close to 1, as from a fit or from `0.7 + 0.2 + 0.1`, isn't refused.
 
 ## What's proved
 - Each model accepts exactly the arguments that are possible, keeps all of them, and starts without the low-branch assumption.
@@ -113,6 +138,8 @@ limits src/main.stet
 - A run has an entry for each interval, in its place. It's corrected just when the list call would correct that interval alone and `true_rate` its rate, and a refusal's reason is true of it. A corrected tally is never below the measured one, and 0 stays 0. The rate and its dead time uncertainty are `true_rate`'s.
 - At every entry of a run of any length, the tallies so far are less than 0.5 below the corrections so far, and at most 0.5003 above. That becomes 0.751 above if any one interval's lost events, times its true rate over its measured one, exceed 10^11. The corrections here are the measured tallies plus the lost events as floats give them, each rounded up to 2^-62 of a count. How close those are to the model's is only tested.
 - A run has a summary just when an entry was corrected. Its two totals are those of the corrected entries, `left_out` counts the others, and its length and mean are finite. A whole run is only refused as `:two_valued` or `:too_large`. That the second only happens on overflow is only tested.
+- A detector that's read from a line never has the low-branch assumption.
+- A line is accepted just when each part gives a number to a known name that had none, it has a dead time and a fraction, and its numbers are possible. The detector then has exactly those numbers. Any other line is refused for its first fault, in the order above, and a bad part is quoted with a reason that's true of it. A number here is what Stet's `parse_float` reads. Which characters separate the parts, and that an overflow counts as infinite, are only tested.
 - The solver ends, and never goes past the peak that it works out. No index or integer sum can go out of range.
 
 ## What's only tested
@@ -123,7 +150,8 @@ limits src/main.stet
 - A run of one interval gets the list call's tally or its exact refusal, and a refused interval changes no other entry.
 - A run's tallies match exact fractions, halves included, and a million intervals lose nothing.
 - The counting uncertainty matches an 80-digit reference. The combined one, and the summary's length, mean and uncertainties, match worked examples. No uncertainty is negative or NaN, even at the peak.
-- The bans stop a program from building, and a program can't set the assumption itself or call the solver (test/ban.sh).
+- A written line has its three parts in order, and its numbers come back to the last bit, at every exponent and for both zeros.
+- The bans stop a program from building, a line gets around none of them, and a program can't set the assumption itself or call the solver (test/ban.sh).
 - The package offers nothing but what's listed in test/interface.txt, so a new way to the low branch can't be added unnoticed (test/interface.sh).
 
 Two things are checked at run time. The solver would panic if it worked out a negative loss of events at the curve's peak, and a run would if a fraction of a count didn't fit in its remainder.
