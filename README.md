@@ -126,21 +126,40 @@ limits src/main.stet
 **A hybrid detector can be swamped too.** For any f between 0 and 1 its readings peak and then fall, and it gives the true rate below the peak without the marked call. To rule that out as well, add `nobody may use lab/deadtime.Detector.hybrid`. That also stops a program that imports `calibration`, since a line can describe a hybrid. With f = 1 it's the paralyzable model, and is refused like it. An f that's only close to 1, as from a fit or from `0.7 + 0.2 + 0.1`, isn't refused.
 
 ## What's proved
-- Each model accepts exactly the arguments that are possible, keeps all of them, and starts without the low-branch assumption.
-- A paralyzable detector, or a hybrid one whose f is exactly 1, refuses every rate, list and run until `assume_low_branch` is called, and no other detector is refused as `:two_valued`. The solver is only reached past that check. These proofs cover today's calls, and only a script guards against a new one.
-- No rate or tally is corrected if it's above `max_measured_rate()`, or within rounding of 1/τ, which no model reaches. An `:above_maximum` refusal is only given for those, and holds the maximum. That's 1/τ for a non-paralyzable detector, and infinite for any with no dead time. That it's right in the other cases is only tested.
-- Apart from those refusals, a valid rate or tally is corrected, or else refused as `:too_large`. That this only happens on overflow is only tested.
-- A true rate is finite and never below the measured one, and a corrected tally is a whole number that's never below the measured tally.
-- A corrected list is as long as its input, and each item is the correction of the tally in the same place. A `RefusedTally` names the first one that can't be corrected.
-- A non-paralyzable reading of up to 99% of the maximum is never refused, and its true rate gives it back to 1 part in 10^12. That's for dead times from 10^-15 to 10^3 and readings from 10^-9 to 10^15.
-- For the same dead times and share of the maximum, a non-paralyzable tally is never refused, and its correction is within 0.52 of what the model's formula gives in floats. That's for tallies from 1 to 10^9 and intervals from 10^-6 to 10^9.
-- The uncertainty from the dead time is 0 if the dead time's is.
-- A run has an entry for each interval, in its place. It's corrected just when the list call would correct that interval alone and `true_rate` its rate, and a refusal's reason is true of it. A corrected tally is never below the measured one, and 0 stays 0. The rate and its dead time uncertainty are `true_rate`'s.
-- At every entry of a run of any length, the tallies so far are less than 0.5 below the corrections so far, and at most 0.5003 above. That becomes 0.751 above if any one interval's lost events, times its true rate over its measured one, exceed 10^11. The corrections here are the measured tallies plus the lost events as floats give them, each rounded up to 2^-62 of a count. How close those are to the model's is only tested.
-- A run has a summary just when an entry was corrected. Its two totals are those of the corrected entries, `left_out` counts the others, and its length and mean are finite. A whole run is only refused as `:two_valued` or `:too_large`. That the second only happens on overflow is only tested.
-- A detector that's read from a line never has the low-branch assumption.
-- A line is accepted just when each part gives a number to a known name that had none, it has a dead time and a fraction, and its numbers are possible. The detector then has exactly those numbers. Any other line is refused for its first fault, in the order above, and a bad part is quoted with a reason that's true of it. A number here is what Stet's `parse_float` reads. Which characters separate the parts, and that an overflow counts as infinite, are only tested.
+**Detectors**
+- Each model accepts exactly the arguments that are possible, and keeps all of them.
+- No detector starts with the low-branch assumption, even one that's read from a line.
+- A paralyzable detector, or a hybrid one whose f is exactly 1, refuses every rate, list and run until `assume_low_branch` is called. No other detector is refused as `:two_valued`. That covers today's calls, and only a script guards against a new one.
+
+**Rates and lists**
+- No rate or tally is corrected if it's above `max_measured_rate()`, or within rounding of 1/τ. Only those are refused as `:above_maximum`, and the refusal holds the maximum. Any other valid one is corrected, or refused as `:too_large`.
+- The maximum is 1/τ for a non-paralyzable detector, and infinite for any with no dead time.
+- A true rate is finite and never below the measured one. Its uncertainty is 0 if the dead time's is.
+- A corrected tally is a whole number that's never below the measured tally.
+- A corrected list has the same length and order as its input. A `RefusedTally` names the first tally that can't be corrected.
+- A non-paralyzable detector never refuses a reading of up to 99% of its maximum, and corrects it accurately. That's for dead times from 10^-15 to 10^3, and these ranges:
+  - For a measured rate from 10^-9 to 10^15, the true rate gives it back to 1 part in 10^12.
+  - For a tally from 1 to 10^9, in an interval from 10^-6 to 10^9, the correction is within 0.52 of what the model's formula gives in floats.
+
+**Runs**
+- A run has an entry for each interval, in its place. An interval is corrected just when `true_tallies` would correct it alone and `true_rate` would correct its rate.
+- A corrected entry's tally is never below the measured one, and 0 stays 0. Its rate and its dead time uncertainty are `true_rate`'s.
+- If a refused entry blames a bad length, a negative tally or a reading above the maximum, that's true of its interval. The only other reason is `:too_large`.
+- Rounding doesn't build up, however long the run is. At every entry, the tallies so far are less than 0.5 below the corrections so far, as floats give them, and at most 0.5003 above. That becomes 0.751 above if any interval's lost events, times its true rate over its measured one, exceed 10^11.
+- A run has a summary just when an entry was corrected. Its two totals are those of the corrected entries, `left_out` counts the others, and its length and mean are finite.
+- A whole run is only refused as `:two_valued` or `:too_large`.
+
+**Lines**
+- A line is accepted only if each part gives a number to a known name, no name repeats, it has a dead time and a fraction, and its numbers are possible. The detector then has those numbers, each read as the nearest float.
+- A line with a bad part is refused for the leftmost one, which is quoted with a reason that's true of it. Otherwise a line is refused for a missing dead time, and then for a missing fraction.
+
+**Every call**
 - The solver ends, and never goes past the peak that it works out. No index or integer sum can go out of range.
+
+These proofs leave three gaps, which only tests cover:
+- **Accuracy.** It's proved only for a non-paralyzable detector's rates and lists, in the ranges above. It isn't for the other models' corrections and maximums, for any uncertainty but that 0, or for how close a run's corrections and mean are to the model's.
+- **`:too_large`.** It isn't proved that a rate, a list, an entry or a run is refused that way only when something overflows.
+- **Good lines.** It isn't proved that a good line is accepted, that a written one reads back, or that an impossible value is refused for the right reason. Nor is it proved that just spaces and tabs separate the parts.
 
 ## What's only tested
 - Hybrid and paralyzable readings get the lower true rate, which gives the reading back to 1 part in 10^14. At the peak the curve is flat, so the rate itself has only about 7 good digits there, and fewer if f is tiny.
