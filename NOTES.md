@@ -4,7 +4,7 @@
 - **Should a line carry the low-branch assumption?** The ticket wants whoever reads my line to get my answers "with nothing more to do". For a paralyzable detector on which I called `assume_low_branch`, that would correct their readings with no marked call in their program, even in a lab that bans it, which breaks rule 1. So a line holds only the three numbers. That detector reads back as `:two_valued` until the reader makes the marked call too, and then gives my answers. The other models' answers don't depend on the assumption, so only their `is_low_branch_assumed` field differs.
 
 ## Rules that must always hold
-1. A paralyzable detector's reading, list or run is never corrected unless I made the marked low-branch call, and my lab can ban that call.
+1. A paralyzable detector's reading, list or run is never corrected unless I made the marked low-branch call, and my lab can ban that call. With README.md's ban, no program, script or library in my lab's project can make it, and README.md names whatever is beyond the ban's reach.
 2. A reading above the most that my detector can show is refused, and never turned into a number.
 3. The true rate that I get would produce the reading that I gave, and is never below that reading.
 4. The uncertainty that I get from the dead time is how far the true rate moves with my dead time's uncertainty.

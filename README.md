@@ -116,14 +116,37 @@ A paralyzable detector gives the same reading for a weak source as for one that 
 weak = Detector.paralyzable(1e-6).assume_low_branch().true_rate(200_000.0)  // weak.rate is 259171.1
 ```
 
-A lab can ban that call in its package.stet, and a program that makes it then doesn't build. `nobody may use other opt-outs` bans it too.
+**A hybrid detector can be swamped too.** For any f between 0 and 1 its readings peak and then fall, and it gives the true rate below the peak without the marked call. With f = 1 it's the paralyzable model, and is refused like it. An f that's only close to 1, as from a fit or from `0.7 + 0.2 + 0.1`, isn't refused.
+
+### Banning it
+Copy one of these three blocks into your lab's package.stet. A program, script, web page or library in that project then doesn't build if it makes the marked call.
 
 ```
-limits src/main.stet
+limits
   nobody may use lab/deadtime.Detector.assume_low_branch
 ```
 
-**A hybrid detector can be swamped too.** For any f between 0 and 1 its readings peak and then fall, and it gives the true rate below the peak without the marked call. To rule that out as well, add `nobody may use lab/deadtime.Detector.hybrid`. That also stops a program that imports `calibration`, since a line can describe a hybrid. With f = 1 it's the paralyzable model, and is refused like it. An f that's only close to 1, as from a fit or from `0.7 + 0.2 + 0.1`, isn't refused.
+This one bans that call along with other packages' opt-outs:
+
+```
+limits
+  nobody may use other opt-outs
+```
+
+This one rules out hybrid detectors as well. It also stops any code that imports `calibration`, since a line can describe a hybrid.
+
+```
+limits
+  nobody may use lab/deadtime.Detector.assume_low_branch
+  nobody may use lab/deadtime.Detector.hybrid
+```
+
+**Put no path after `limits`,** even if the compiler suggests one, or the ban covers only what's at that path. A program can have only one block, so if package.stet already has some, move their lines into this one. If your programs need different limits, put the `nobody` lines in each one's block instead. Then any program, script or library that has no block isn't covered.
+
+These are beyond a ban's reach:
+- **Tests and `stet eval`.** A .tests file, or a line that you evaluate, can still make a banned call.
+- **Other projects.** A subfolder with its own package.stet and `limits` block needs its own ban. So does a project that adds your library as a package, since `stet add` doesn't apply yours.
+- **A package that you mark `trusted`,** under the ban on all opt-outs. The two bans that name the call do stop it.
 
 ## What's proved
 **Detectors**
@@ -170,7 +193,8 @@ These proofs leave three gaps, which only tests cover:
 - A run's tallies match exact fractions, halves included, and a million intervals lose nothing.
 - The counting uncertainty matches an 80-digit reference. The combined one, and the summary's length, mean and uncertainties, match worked examples. No uncertainty is negative or NaN, even at the peak.
 - A written line has its three parts in order, and its numbers come back to the last bit, at every exponent and for both zeros.
-- The bans stop a program from building, a line gets around none of them, and a program can't set the assumption itself or call the solver (test/ban.sh).
+- Each ban, as it's printed above, stops a project's main program, its other programs, its loose scripts, a web page and a library for another language (test/ban_reach.sh).
+- A line gets around none of the bans, and a program can't set the assumption itself or call the solver (test/ban.sh).
 - The package offers nothing but what's listed in test/interface.txt, so a new way to the low branch can't be added unnoticed (test/interface.sh).
 
 Two things are checked at run time. The solver would panic if it worked out a negative loss of events at the curve's peak, and a run would if a fraction of a count didn't fit in its remainder.

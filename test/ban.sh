@@ -21,7 +21,7 @@ import $imports
 fn main() { Console.print($1.true_rate(2e5).rate.to_fixed(0)) }
 END
   cp unlimited package.stet
-  if [ -n "$2" ]; then printf '\nlimits src/main.stet\n  nobody may use %s\n' "$2" >> package.stet; fi
+  if [ -n "$2" ]; then printf '\nlimits\n  nobody may use %s\n' "$2" >> package.stet; fi
   rm -f program
   stet build --dev -o program > log 2>&1
 }
