@@ -4,6 +4,23 @@ import ./deadtime { Detector, Interval, Summary }
 
 const readme: Str = embed "README.md"
 
+// The columns of README.md's table of factors, which are readings as percents of the maximum.
+const percents = [50, 80, 90, 95]
+
+// Its rows, each with its paralyzable fraction.
+const models = [("Non-paralyzable", 0.0), ("Hybrid, with f = 0.3", 0.3), ("Paralyzable", 1.0)]
+
+fn stated_factor(model: Str, percent: Int) -> F64 {
+  column = readme_row("Reading").find("{percent}%") else panic("README.md has no {percent}%")
+  readme_row(model)[column].to_float() else panic("a factor is a number")
+}
+
+fn readme_row(title: Str) -> List<Text> {
+  row = readme.lines().first_where(line => line.trim().starts_with("| {title}"))
+    else panic("README.md has no row for {title}")
+  row.split('|').map(cell => copy cell.trim())
+}
+
 // Returns what a detector counts in each interval, event by event, from a steady Poisson source.
 fn simulated(detector: Detector, true_rate: F64, length: F64, count: Size) -> List<Interval> {
   paralyzable_time = detector.paralyzable_fraction * detector.dead_time
@@ -23,6 +40,26 @@ fn simulated(detector: Detector, true_rate: F64, length: F64, count: Size) -> Li
   }
 }
 
+// Returns two intervals whose tallies have the mean and the variance that a steady source gives.
+// To first order, those are all that the total depends on.
+fn scattered(detector: Detector, measured: F64, length: F64) -> List<Interval> {
+  deviation = measured_deviation(detector, measured, length)
+  [measured - deviation, measured + deviation].map(rate => Interval {
+    tally: (rate * length).round().to_int() else panic("the tally is small"),
+    length,
+  })
+}
+
+// This is README.md's formula for a tally's variance.
+fn measured_deviation(detector: Detector, measured: F64, length: F64) -> F64 {
+  f = detector.paralyzable_fraction
+  load = detector.true_rate(measured).rate * detector.dead_time
+  fano = 1.0
+    - 2.0 * f * measured * detector.dead_time
+    - (-f * load).exp() * (1.0 - 1.0 / (1.0 + (1.0 - f) * load).powi(2))
+  (measured * fano / length).sqrt()
+}
+
 fn summary_of(detector: Detector, intervals: [Interval]) -> Summary {
   summary = detector.true_run(intervals).summary else panic("the run has no summary")
   expect summary.left_out == 0
@@ -37,10 +74,50 @@ fn excess(detector: Detector, intervals: [Interval]) -> F64 {
   apart.mean_rate / merged.mean_rate - 1.0
 }
 
-fn is_about(actual: F64, stated: F64) -> Bool { (actual / stated - 1.0).abs() <= 0.1 }
+fn is_within(share: F64, actual: F64, stated: F64) -> Bool {
+  (actual / stated - 1.0).abs() <= share
+}
+
+// A simulation of this many intervals finds the excess to about 3%.
+const interval_count = 3000
 
 test "a busy paralyzable detector's total is as high as README.md says" {
   detector = Detector.paralyzable(1e-6).assume_low_branch()
-  expect is_about(excess(detector, simulated(detector, 500_000.0, 1e-3, 3000)), 0.0039)
+  intervals = simulated(detector, 500_000.0, 1e-3, interval_count)
+  expect is_within(0.1, excess(detector, intervals), 0.0039)
   expect readme.contains("about 0.39% high")
+}
+
+test "a simulated detector's total is high by README.md's factor, under every model" {
+  (model, fraction) = each(models)
+  percent = each(50, 80)
+  detector = Detector.hybrid(1e-6, 0.0, fraction).assume_low_branch()
+  source = detector.true_rate(detector.max_measured_rate() * F64(percent) / 100.0).rate
+  intervals = simulated(detector, source, 1e-3, interval_count)
+  expect is_within(0.1, excess(detector, intervals), stated_factor(model, percent) * 0.001)
+}
+
+// Returns a total's excess at this reading, in units of the dead time over an interval's length.
+fn factor_at(percent: Int, fraction: F64, dead_time: F64, length: F64) -> F64 {
+  detector = Detector.hybrid(dead_time, 0.0, fraction).assume_low_branch()
+  measured = detector.max_measured_rate() * F64(percent) / 100.0
+  excess(detector, scattered(detector, measured, length)) / (dead_time / length)
+}
+
+test "every factor in README.md's table is right, whatever the times" {
+  (model, fraction) = each(models)
+  percent = each(percents)
+  dead_time = each(1e-9, 1e-6, 0.25)
+  factor = factor_at(percent, fraction, dead_time, dead_time * each(1e7, 1e9))
+  expect is_within(0.03, factor, stated_factor(model, percent))
+}
+
+test "a non-paralyzable detector's factor is 1 at any reading" {
+  expect is_within(0.01, factor_at(each(1..100), 0.0, 1e-6, 1000.0), 1.0)
+}
+
+test "any hybrid's factor is between the other two models'" (thousandths: u16) {
+  percent = each(percents)
+  factor = factor_at(percent, F64(thousandths % 1001) / 1000.0, 1e-6, 1000.0)
+  expect 0.99 <= factor <= 1.03 * stated_factor("Paralyzable", percent)
 }
