@@ -82,7 +82,15 @@ The whole run fails with `:two_valued` like any other call, or with `:too_large`
 There are three limits to keep in mind:
 - **Left-out intervals bias a summary low** if they were the busiest, as saturated ones are.
 - **The counting uncertainty is poor for tallies of a few.** A tally of 0 gets 0.
-- **Totals come out high by about the dead time over an interval's length,** as a share of the total. So merge very short intervals first.
+- **Totals come out high,** so merge short intervals first. As a share of the total, that's about the dead time over an interval's length for a non-paralyzable detector, at any reading. For the other models it's larger, by a factor that grows without bound toward the maximum.
+
+| Reading, as a share of the maximum | 50% | 80% | 90% | 95% |
+|-|-|-|-|-|
+| Non-paralyzable | 1 | 1 | 1 | 1 |
+| Hybrid, with f = 0.3 | 1.4 | 2.8 | 5.6 | 13 |
+| Paralyzable | 1.6 | 3.4 | 7 | 17 |
+
+Any hybrid's factor is between the other two models', so it's up to about the paralyzable one. All this holds for a steady source, with no intervals left out. For example, a dead time of 1 µs over intervals of 1 ms is 0.1%. At a true 500,000 per second, a paralyzable detector reads 82% of its maximum, where the factor is 3.9, so its total is about 0.39% high.
 
 ## Sharing a calibration
 The module `calibration` writes a detector as one line of text, and reads it back.
@@ -192,6 +200,7 @@ These proofs leave three gaps, which only tests cover:
 - A run of one interval gets the list call's tally or its exact refusal, and a refused interval changes no other entry.
 - A run's tallies match exact fractions, halves included, and a million intervals lose nothing.
 - The counting uncertainty matches an 80-digit reference. The combined one, and the summary's length, mean and uncertainties, match worked examples. No uncertainty is negative or NaN, even at the peak.
+- How high a total comes out matches the table of factors above. That's by simulating detectors event by event at 50% and 80% of the maximum, and from a tally's variance for the whole table.
 - A written line has its three parts in order, and its numbers come back to the last bit, at every exponent and for both zeros.
 - Each ban, as it's printed above, stops a project's main program, its other programs, its loose scripts, a web page and a library for another language (test/ban_reach.sh).
 - A line gets around none of the bans, and a program can't set the assumption itself or call the solver (test/ban.sh).
