@@ -136,6 +136,24 @@ test refusal_text {
   "dead_time=1 fraction=2" => "the paralyzable fraction must be from 0 to 1, but is 2"
 }
 
+test "a message shows an escape by its code point, and the refusal holds the real one" {
+  line = "dead_time=1e-4 fraction=0.3\u{1b}[2J"
+  expect from_line(line) fails InvalidLine.malformed_part("fraction=0.3\u{1b}[2J")
+  expect refusal_text(line).starts_with(`"fraction=0.3<U+001B>[2J" isn't`)
+}
+
+test "a message shows a character that isn't ASCII by its code point" {
+  expect refusal_text("dead_time=100\u{b5}s fraction=0").starts_with(`"dead_time=100<U+00B5>s" `)
+  expect refusal_text("\u{1f600}").starts_with(`"<U+1F600>" `)
+}
+
+test "a byte order mark isn't white space, and shows in the unknown name" {
+  line = "\u{feff}dead_time=1e-4 fraction=0"
+  expect from_line(line) fails InvalidLine.unknown_name("\u{feff}dead_time=1e-4")
+  expect refusal_text(line)
+    == `"<U+FEFF>dead_time=1e-4" doesn't name dead_time, uncertainty or fraction`
+}
+
 test "a written line has all three numbers in order, and no line ending" {
   expect to_line(from_line("  fraction=0\tdead_time=0.001\r\n"))
     == "dead_time=0.001 uncertainty=0 fraction=0"
