@@ -27,6 +27,9 @@ pub type InvalidLine =
 
 InvalidLine is Shown {
   fn text(self) -> Text {
+    // Lines come from other people's files, and mustn't send codes to a terminal or hide a fault.
+    claim every byte in result.bytes { ' ' <= byte <= '~' }
+
     match self {
       :malformed_part(part) => "\"{part}\" isn't a name, = and a decimal number with no unit"
       :unknown_name(part) => "\"{part}\" doesn't name dead_time, uncertainty or fraction"

@@ -154,6 +154,36 @@ test "a byte order mark isn't white space, and shows in the unknown name" {
     == `"<U+FEFF>dead_time=1e-4" doesn't name dead_time, uncertainty or fraction`
 }
 
+test "a message shows printable ASCII as it is, and any other character by its code point" {
+  (char, shown) = each(
+    ("\u{0}", "<U+0000>"),
+    ("\u{1f}", "<U+001F>"),
+    (" ", " "),
+    ("~", "~"),
+    ("\u{7f}", "<U+007F>"),
+    ("\u{9b}", "<U+009B>"),
+    ("e\u{301}", "e<U+0301>"),
+    ("\u{ffff}", "<U+FFFF>"),
+    ("\u{10ffff}", "<U+10FFFF>"),
+  )
+
+  part = "{char}a{char}"
+  refusal = each<InvalidLine>(:malformed_part(part), :unknown_name(part), :repeated_name(part))
+  expect "{refusal}".starts_with("\"{shown}a{shown}\" ")
+}
+
+test "any line's message is printable ASCII, whatever it's refused for" (text: Text, value: F64) {
+  line = each(
+    text,
+    "{text}=1",
+    "dead_time=1 fraction=0{text}",
+    "dead_time={value} uncertainty={-value} fraction=2",
+    "dead_time=0 fraction={each("1e999", "-1e999")}",
+  )
+
+  expect refusal_text(line).chars.all(char => char is ' '..='~')
+}
+
 test "a written line has all three numbers in order, and no line ending" {
   expect to_line(from_line("  fraction=0\tdead_time=0.001\r\n"))
     == "dead_time=0.001 uncertainty=0 fraction=0"
