@@ -14,6 +14,7 @@
 8. Every interval of my run has its entry, in its place: refused, or a whole number never below what I measured.
 9. My detector's numbers come back from its line exactly, to the last bit.
 10. A line that's malformed or impossible is refused, and never guessed at.
+11. A refused line's message is all printable ASCII, whatever the line holds.
 
 ## Other rules
 - Under every model, a reading of 1 / dead time, or within 4 epsilons (about 9 parts in 10^16) below it, is refused as `:above_maximum`. Rounding can't tell it from a saturated detector. So the maximum itself is refused if the paralyzable fraction is 0, or under about 3 × 10^-31, and is otherwise accepted.

@@ -115,6 +115,8 @@ A line has name=value parts in any order, with spaces or tabs between them, and 
 | No dead time, and then no fraction | An `InvalidLine`: `:missing_dead_time` or `:missing_fraction` |
 | An impossible value | The `InvalidDetector` that `Detector.hybrid` gives |
 
+A message shows each character that isn't printable ASCII as `<U+XXXX>`, with its code point in four or more upper-case hex digits. The `InvalidLine` itself holds the part just as it was written, so print its message and not that part.
+
 **A line doesn't carry the low-branch assumption,** since a file could then get around a lab's ban. A paralyzable detector that's read from a line refuses every correction until its reader calls `assume_low_branch`, even if its writer already had. Any other detector gives its reader the same answers at once.
 
 ## The low branch
@@ -183,6 +185,7 @@ These are beyond a ban's reach:
 **Lines**
 - A line is accepted only if each part gives a number to a known name, no name repeats, it has a dead time and a fraction, and its numbers are possible. The detector then has those numbers, each read as the nearest float.
 - A line with a bad part is refused for the leftmost one, which is quoted with a reason that's true of it. Otherwise a line is refused for a missing dead time, and then for a missing fraction.
+- An `InvalidLine`'s message is all printable ASCII.
 
 **Every call**
 - The solver ends, and never goes past the peak that it works out. No index or integer sum can go out of range.
@@ -202,6 +205,7 @@ These proofs leave three gaps, which only tests cover:
 - The counting uncertainty matches an 80-digit reference. The combined one, and the summary's length, mean and uncertainties, match worked examples. No uncertainty is negative or NaN, even at the peak.
 - How high a total comes out matches the table of factors above. That's by simulating detectors event by event at 50% and 80% of the maximum, and from a tally's variance for the whole table.
 - A written line has its three parts in order, and its numbers come back to the last bit, at every exponent and for both zeros.
+- A refused line's message gives the right code points, and one for an impossible value is printable ASCII too.
 - Each ban, as it's printed above, stops a project's main program, its other programs, its loose scripts, a web page and a library for another language (test/ban_reach.sh).
 - A line gets around none of the bans, and a program can't set the assumption itself or call the solver (test/ban.sh).
 - The package offers nothing but what's listed in test/interface.txt, so a new way to the low branch can't be added unnoticed (test/interface.sh).

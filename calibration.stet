@@ -31,13 +31,27 @@ InvalidLine is Shown {
     claim every byte in result.bytes { ' ' <= byte <= '~' }
 
     match self {
-      :malformed_part(part) => "\"{part}\" isn't a name, = and a decimal number with no unit"
-      :unknown_name(part) => "\"{part}\" doesn't name dead_time, uncertainty or fraction"
-      :repeated_name(part) => "\"{part}\" repeats a name"
+      :malformed_part(part) => "{quote(part)} isn't a name, = and a decimal number with no unit"
+      :unknown_name(part) => "{quote(part)} doesn't name dead_time, uncertainty or fraction"
+      :repeated_name(part) => "{quote(part)} repeats a name"
       :missing_dead_time => "the line has no dead_time"
       :missing_fraction => "the line has no fraction"
     }
   }
+}
+
+// Puts a part in quotes, and shows each character that isn't printable ASCII as <U+XXXX>.
+fn quote(part: Str) -> Text {
+  var quoted = "\""
+  for char in part.chars {
+    if char is ' '..='~' {
+      quoted.push_char(char)
+    } else {
+      quoted.add("<U+{Int(char).hex(4).upper_ascii()}>")
+    }
+  }
+
+  quoted + "\""
 }
 
 // Writes the detector's three numbers, with no line ending, so that `from_line` gives back the same
