@@ -468,10 +468,24 @@ test "non-paralyzable tallies agree with whole-number arithmetic" {
 
 test "a refusal for the maximum gives the real one, even for a saturated reading" {
   detector = Detector.non_paralyzable(0.25)
-  refusal = "no true rate gives this reading: the model's maximum is 4"
+  refusal = "no true rate gives this reading: the model's maximum rate is 4 counts per unit of time"
   expect message(() => detector.true_rate(each(4.0.nextafter(0.0), 4.0, 5.0))) == refusal
   expect message(() => detector.true_tallies([0, each(8, 9)], 2.0))
     == "the tally at index 1 was refused: {refusal}"
+}
+
+test "a tally that's below the maximum's figure is told that the maximum is a rate" {
+  detector = Detector.non_paralyzable(0.25)
+  refusal = "no true rate gives this reading: the model's maximum rate is 4 counts per unit of time"
+  expect message(() => detector.true_tallies([1, 3], 0.5))
+    == "the tally at index 1 was refused: {refusal}"
+  expect message(() => detector.true_rate(6.0)) == refusal
+
+  expect detector.true_rate(6.0) fails :above_maximum(maximum) and maximum == 4.0
+  expect detector.true_tallies([1, 3], 0.5) fails RefusedTally { reason, .. }
+    and reason == :above_maximum(4.0)
+  expect detector.true_run([Interval { tally: 3, length: 0.5 }]).entries
+    == [:refused(:above_maximum(4.0))]
 }
 
 test "the other refusals say what was wrong" {
