@@ -488,6 +488,36 @@ test "a tally that's below the maximum's figure is told that the maximum is a ra
     == [:refused(:above_maximum(4.0))]
 }
 
+// Returns the figure that a message gives as the maximum, in counts per unit of time.
+fn stated_maximum_rate(text: Str) -> F64? {
+  rest = try text.cut_text("maximum rate is ").1
+  (try rest.strip_suffix(" counts per unit of time")).to_float()
+}
+
+test "any refusal for the maximum states a rate that the reading reached" (
+  percent: u8,
+  extra: u16,
+) {
+  detector =
+    Detector.hybrid(each(1e-7, 1e-4, 3.0), 0.0, F64(percent % 101) / 100.0).assume_low_branch()
+  length = each(1e-6, 0.1, 60.0)
+  most = (detector.max_measured_rate() * length).ceil().to_int() else panic("the tally is small")
+  tally = most + 1 + extra
+  measured = F64(tally) / length
+
+  [:refused(reason)] =
+    detector.true_run([Interval { tally, length }]).entries else panic("the interval was corrected")
+  text = each(
+    message(() => detector.true_rate(measured)),
+    message(() => detector.true_tallies([0, tally], length)),
+    "{reason}",
+  )
+
+  expect stated_maximum_rate(text) is some(rate)
+    and rate == detector.max_measured_rate()
+    and rate < measured
+}
+
 test "the other refusals say what was wrong" {
   detector = Detector.non_paralyzable(0.0)
   expect message(() => detector.true_rate(-2.0))
