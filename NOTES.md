@@ -15,9 +15,11 @@
 9. My detector's numbers come back from its line exactly, to the last bit.
 10. A line that's malformed or impossible is refused, and never guessed at.
 11. A refused line's message is all printable ASCII, whatever the line holds.
+12. A refusal's reason is true of what it refuses.
 
 ## Other rules
 - Under every model, a reading of 1 / dead time, or within 4 epsilons (about 9 parts in 10^16) below it, is refused as `:above_maximum`. Rounding can't tell it from a saturated detector. So the maximum itself is refused if the paralyzable fraction is 0, or under about 3 × 10^-31, and is otherwise accepted.
+- A refusal for the maximum gives it as a rate, even for a tally: `no true rate gives this reading: the model's maximum rate is X counts per unit of time`.
 - Near the maximum an uncertainty grows without bound, and may be infinite. The one from the dead time is 0 whenever the dead time's own is.
 - A dead time of 0 is allowed, and loses nothing.
 - `:two_valued` comes before any other refusal, even for a reading of 0, an empty list or run, or a dead time of 0.

@@ -54,7 +54,8 @@ Refusal is Shown {
       :invalid_rate(rate) => "a measured rate must be finite and not negative, but is {rate}"
       :invalid_interval(interval) => "the interval must be finite and above 0, but is {interval}"
       :negative_tally(tally) => "a tally can't be negative, but is {tally}"
-      :above_maximum(maximum) => "no true rate gives this reading: the model's maximum is {maximum}"
+      :above_maximum(maximum) => "no true rate gives this reading: "
+        + "the model's maximum rate is {maximum} counts per unit of time"
       :too_large => "the result is too large to represent"
     }
   }
