@@ -58,6 +58,20 @@ test "only spaces and tabs separate parts" {
   expect from_line(line) fails InvalidLine.malformed_part(quoted) and quoted == line
 }
 
+test "a line break before or inside a name makes a malformed part" {
+  (space, shown) = each(("\n", "000A"), ("\r", "000D"), ("\u{2028}", "2028"), ("\u{a0}", "00A0"))
+  (before, after) = each(("", "fraction=0"), ("frac", "tion=0"))
+  part = "{before}{space}{after}"
+  line = "dead_time=1e-4 {part}"
+  expect from_line(line) fails InvalidLine.malformed_part(quoted) and quoted == part
+  expect refusal_text(line).starts_with("\"{before}<U+{shown}>{after}\" isn't")
+}
+
+test "a line break doesn't come before an earlier bad part, and is ignored around a line" {
+  expect from_line("deadtime=1e-4 \nfraction=0") fails InvalidLine.unknown_name("deadtime=1e-4")
+  expect from_line("\ndead_time=1e-4 fraction=0\n") == Detector.non_paralyzable(1e-4)
+}
+
 test "a value is any decimal number, and is read as the nearest float" {
   (text, value) = each(
     ("007", 7.0),
