@@ -167,6 +167,10 @@ spec fn value_of(part: Str) -> F64? {
   if part.cut('=').1 is some(text) { decimal_value(text) } else { none }
 }
 
+spec fn is_malformed(part: Str) -> Bool {
+  value_of(part) is none or any char in part.chars.remaining() { char.is_space() }
+}
+
 spec fn is_known(name: [u8]) -> Bool {
   name == "dead_time" or name == "uncertainty" or name == "fraction"
 }
@@ -189,21 +193,25 @@ spec fn Given.is_from(self, parts: [Str], count: Int) -> Bool {
 spec fn is_bad(parts: [Str], at: Int) -> Bool {
   if not (0 <= at < parts.size) or parts[at].size == 0 { return false }
   name = name_of(parts[at])
-  not is_known(name) or value_of(parts[at]) is none or value_named(parts, at, name) is not none
+  is_malformed(parts[at]) or not is_known(name) or value_named(parts, at, name) is not none
 }
 
 spec fn are_good(parts: [Str], count: Int) -> Bool {
   every at in 0..count { not is_bad(parts, at) }
 }
 
-// Whether the refusal quotes this part, and its reason is true of it.
+// Whether the refusal quotes this part, and its reason is true of it. Only a well-formed part is
+// blamed for its name.
 spec fn is_true_of(problem: InvalidLine, parts: [Str], at: Int) -> Bool {
   if not (0 <= at < parts.size) or parts[at].size == 0 { return false }
   part = parts[at]
   match problem {
-    :malformed_part(quoted) => quoted == part and value_of(part) is none
-    :unknown_name(quoted) => quoted == part and not is_known(name_of(part))
-    :repeated_name(quoted) => quoted == part and value_named(parts, at, name_of(part)) is not none
+    :malformed_part(quoted) => quoted == part and is_malformed(part)
+    :unknown_name(quoted) =>
+      quoted == part and not is_malformed(part) and not is_known(name_of(part))
+    :repeated_name(quoted) => quoted == part
+      and not is_malformed(part)
+      and value_named(parts, at, name_of(part)) is not none
     :missing_dead_time | :missing_fraction => false
   }
 }

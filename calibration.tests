@@ -72,6 +72,18 @@ test "a line break doesn't come before an earlier bad part, and is ignored aroun
   expect from_line("\ndead_time=1e-4 fraction=0\n") == Detector.non_paralyzable(1e-4)
 }
 
+// All of Unicode's white space, but for the space and the tab, which separate parts.
+const inner_spaces = "\n\u{b}\u{c}\r\u{85}\u{a0}\u{1680}\u{2000}\u{2001}\u{2002}\u{2003}\u{2004}"
+  + "\u{2005}\u{2006}\u{2007}\u{2008}\u{2009}\u{200a}\u{2028}\u{2029}\u{202f}\u{205f}\u{3000}"
+
+test "any white space anywhere in a part makes it malformed, whatever its name" {
+  plain = each("uncertainty=+1.5e-6", "dead_time=1", "oops=1")
+  at = each(0..=plain.size)
+  part = "{plain[..at]}{each(inner_spaces.char_list())}{plain[at..]}"
+  expect from_line("dead_time=1 {part} fraction=0") fails InvalidLine.malformed_part(quoted)
+    and quoted == part
+}
+
 test "a value is any decimal number, and is read as the nearest float" {
   (text, value) = each(
     ("007", 7.0),
