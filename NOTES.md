@@ -38,4 +38,4 @@
 - A run is refused whole as `:too_large` if a total doesn't fit in an Int, or its length or mean rate in an F64. An uncertainty that overflows is infinite, and refuses nothing. None is ever negative or NaN.
 - A number in a line is read as the nearest F64, and that's what is judged possible or not. So `1e-999` is 0, `-1e-999` is -0, and a fraction of `1.00000000000000001` is 1. One that's too large, such as `1e999`, is well formed, and is refused as an impossible, infinite value.
 - A number in a line may leave out the digits on one side of its point, as in `.5` and `5.`, and its exponent may start with `e` or `E`. Names are in lower case. A negative zero is written as `-0`, so that it keeps its sign.
-- Any of Unicode's white space is ignored around a line, but only spaces and tabs separate its parts. So a line break inside it makes a malformed part.
+- Any of Unicode's white space is ignored around a line, but only spaces and tabs separate its parts. A part that holds any other white space, such as a line break, is malformed, wherever in the part that is. A byte order mark isn't white space.

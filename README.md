@@ -184,7 +184,7 @@ These are beyond a ban's reach:
 
 **Lines**
 - A line is accepted only if each part gives a number to a known name, no name repeats, it has a dead time and a fraction, and its numbers are possible. The detector then has those numbers, each read as the nearest float.
-- A line with a bad part is refused for the leftmost one, which is quoted with a reason that's true of it. Otherwise a line is refused for a missing dead time, and then for a missing fraction.
+- A line with a bad part is refused for the leftmost one, which is quoted with a reason that's true of it. If that part holds any of Unicode's white space, the reason is `:malformed_part`. A line with no bad part is refused if it has no dead time, and then if it has no fraction.
 - An `InvalidLine`'s message is all printable ASCII.
 
 **Every call**

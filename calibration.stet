@@ -133,6 +133,7 @@ fn read_parts(parts: [Str]) -> Given fails InvalidLine {
 }
 
 fn Given.add(edit self, part: Str) fails InvalidLine {
+  if part.chars.any(char => char.is_space()) { fail :malformed_part(part) }
   (name, some(text)) = part.cut('=') else fail :malformed_part(part)
   value = decimal_value(text) else fail :malformed_part(part)
   earlier = match name {
