@@ -1,7 +1,7 @@
 # Notes
 
 ## Open questions
-- **Should a line carry the low-branch assumption?** The ticket wants whoever reads my line to get my answers "with nothing more to do". For a paralyzable detector on which I called `assume_low_branch`, that would correct their readings with no marked call in their program, even in a lab that bans it, which breaks rule 1. So a line holds only the three numbers. That detector reads back as `:two_valued` until the reader makes the marked call too, and then gives my answers. The other models' answers don't depend on the assumption, so only their `is_low_branch_assumed` field differs.
+None.
 
 ## Rules that must always hold
 1. A paralyzable detector's reading, list or run is never corrected unless I made the marked low-branch call, and my lab can ban that call. With README.md's ban, no program, script or library in my lab's project can make it, and README.md names whatever is beyond the ban's reach.
@@ -16,6 +16,7 @@
 10. A line that's malformed or impossible is refused, and never guessed at.
 11. A refused line's message is all printable ASCII, whatever the line holds.
 12. A refusal's reason is true of what it refuses.
+13. A line never carries the low-branch assumption, so its reader must make the marked call.
 
 ## Other rules
 - Under every model, a reading of 1 / dead time, or within 4 epsilons (about 9 parts in 10^16) below it, is refused as `:above_maximum`. Rounding can't tell it from a saturated detector. So the maximum itself is refused if the paralyzable fraction is 0, or under about 3 × 10^-31, and is otherwise accepted.
