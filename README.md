@@ -30,8 +30,8 @@ With a true rate n, a dead time τ and a paralyzable fraction f:
 ## Calls
 | Call | What it returns |
 |-|-|
-| `true_rate(measured)` | An `Estimate`, with the true `rate` and the `uncertainty` that σ gives it. That's to first order, and leaves out counting statistics. |
-| `true_tallies(tallies, interval)` | Each interval's corrected tally, rounded to the nearest whole number, with halves going up. The interval is real time, and not live time. |
+| `true_rate(measured)` | An `Estimate`, with the true `rate` and the `uncertainty` that σ gives it. That's to first order, and leaves out counting statistics. Near the maximum it grows without bound, and may be infinite. |
+| `true_tallies(tallies, interval)` | Each interval's corrected tally, rounded to the nearest whole number, with halves going up. Each is rounded by itself, so small tallies can add up to less than their total's correction. The interval is real time, and not live time. |
 | `true_run(intervals)` | A `Run`, with an entry for each `Interval` and a summary. See below. |
 | `max_measured_rate()` | The model's maximum. A reading above it is refused. |
 | `assume_low_branch()` | The same detector, allowed to take the lower of a paralyzable reading's two true rates. |
@@ -116,6 +116,8 @@ A line has name=value parts in any order, with spaces or tabs between them, and 
 | An impossible value | The `InvalidDetector` that `Detector.hybrid` gives |
 
 A message shows each character that isn't printable ASCII as `<U+XXXX>`, with its code point in four or more upper-case hex digits. The `InvalidLine` itself holds the part just as it was written, so print its message and not that part.
+
+**A line that's cut short in its last number can still be well formed,** and then reads as another detector. The tube's written line above, less its last character, ends in `fraction=0.` and is accepted as a non-paralyzable detector. That corrects 2000 to 2500, and not to 2543.
 
 **A line doesn't carry the low-branch assumption,** since a file could then get around a lab's ban. A paralyzable detector that's read from a line refuses every correction until its reader calls `assume_low_branch`, even if its writer already had. Any other detector gives its reader the same answers at once.
 
