@@ -101,6 +101,25 @@ test "a value is any decimal number, and is read as the nearest float" {
   expect from_line("dead_time={text} fraction=0").dead_time.bits() == value.bits()
 }
 
+test "a fraction is judged by its nearest float" {
+  detector = from_line("dead_time=1e-6 fraction=1.00000000000000001")
+  expect detector == Detector.paralyzable(1e-6)
+  expect detector.true_rate(200_000.0) fails :two_valued
+
+  line = "dead_time=1e-6 fraction=1.0000000000000002"
+  expect from_line(line) fails InvalidDetector.paralyzable_fraction(value) and value > 1.0
+}
+
+test "a line that's cut short in its last number can read as another detector" {
+  detector = from_line("dead_time=0.0001 uncertainty=0.000002 fraction=0.")
+  expect detector == Detector.non_paralyzable(0.0001, 0.000002)
+  estimate = detector.true_rate(2000.0)
+  expect (estimate.rate.to_fixed(1), estimate.uncertainty.to_fixed(1)) == ("2500.0", "12.5")
+
+  line = "dead_time=0.0001 uncertainty=0.000002 fraction="
+  expect from_line(line) fails InvalidLine.malformed_part("fraction=")
+}
+
 test "nothing else is a value" {
   words = ["", "nan", "inf", "-inf", "Infinity", "0x1", "1_0", "1f", "30%", "\"1\"", "１", "−1"]
   pieces = [".", "-", "e5", "1e", "1e+", "1e1.5", "1.2.3", "--1", "+-1", "=1", "1=", "1e999s"]
@@ -125,6 +144,11 @@ test "the leftmost bad part is refused, before anything that's missing or imposs
   )
 
   expect from_line(line) fails InvalidLine(found) and found == refusal
+}
+
+test "a bad value comes before a bad name in the same part" {
+  expect from_line("dead_time=1 oops=x") fails InvalidLine.malformed_part("oops=x")
+  expect from_line("fraction=0 fraction=x") fails InvalidLine.malformed_part("fraction=x")
 }
 
 test "a missing dead time is refused, and then a missing fraction" {

@@ -188,6 +188,12 @@ test "the paralyzable maximum is 1 / (e * dead time), where the true rate is 1 /
   expect detector.true_rate(367_880.0) fails :above_maximum(_)
 }
 
+test "a swamped hybrid detector gives the low rate, with no marked call" {
+  expect shown_rate(5_000_000.0, 1e-6, 0.5).round() == 117_264.0
+  estimate = Detector.hybrid(1e-6, 0.01e-6, 0.5).true_rate(117_264.0)
+  expect (estimate.rate.to_fixed(1), estimate.uncertainty.to_fixed(1)) == ("133759.9", "199.1")
+}
+
 test "assuming the low branch changes nothing for the other models" {
   detector = Detector.hybrid(1e-6, 0.0, each(0.0, 0.5))
   expect detector.assume_low_branch().true_rate(2e5) == detector.true_rate(2e5)

@@ -84,6 +84,18 @@ test "a run with no corrected entry has no summary" {
     == Run { entries: [:refused(:above_maximum(1000.0))], summary: none }
 }
 
+test "a run that counted nothing has a summary of zeros" {
+  run = run_of(Detector.hybrid(100e-6, 2e-6, 0.3), [(0, 1.0), (0, 0.5)])
+  expect run.summary == Summary {
+    measured_total: 0,
+    corrected_total: 0,
+    length: 1.5,
+    mean_rate: 0.0,
+    uncertainty: Uncertainty { dead_time: 0.0, counting: 0.0, combined: 0.0 },
+    left_out: 0,
+  }
+}
+
 // Checks a run of one interval against the list call and the rate call.
 fn expect_same_alone(detector: Detector, tally: Int, length: F64) {
   [entry] = run_of(detector, [(tally, length)]).entries else panic("there's one entry")
@@ -175,6 +187,14 @@ test "a run carries the remainders that a list drops" {
   expect run.totals().corrected_total == 102
   expect detector.true_tallies([20, 20, 20, 20, 20], 1.0) == [20, 20, 20, 20, 20]
   expect run_of(Detector.non_paralyzable(1.0), repeated(4, 1, 3.0)).tallies() == [2, 1, 2, 1]
+}
+
+test "the order of a run can move a count between its entries, and leaves its summary alone" {
+  (first, second, tallies) = each((20, 19, [20, 20]), (19, 20, [19, 21]))
+  run = run_of(Detector.non_paralyzable(1e-3), [(first, 1.0), (second, 1.0)])
+  expect run.tallies() == tallies
+  expect run.totals().corrected_total == 40
+  expect run.totals().mean_rate.to_fixed(3) == "19.888"
 }
 
 test "a hybrid detector's run carries its remainders" {
@@ -333,6 +353,20 @@ test "at the peak, the counting uncertainty is huge or infinite, and never NaN" 
   }
 
   expect infinite > 0
+}
+
+test "a dead time of 0 loses nothing in a run, but its uncertainty carries over" {
+  run = run_of(Detector.non_paralyzable(0.0, 1e-3), [(100, 1.0)])
+  expect run.tallies() == [100]
+  expect run.entries[0].figures(2) == "100 (10, 10, 14.14)"
+}
+
+test "an uncertainty that overflows is infinite, and refuses nothing" {
+  run = run_of(Detector.non_paralyzable(1e-6, 1e300), [(200_000, 1.0)])
+  expect run.tallies() == [250_000]
+  uncertainty = each(run.entries[0].correction().uncertainty, run.totals().uncertainty)
+  expect uncertainty.counting.to_fixed(2) == "559.02"
+  expect uncertainty.dead_time == F64.infinity() and uncertainty.combined == F64.infinity()
 }
 
 test "a run whose total doesn't fit is refused whole" {
