@@ -25,7 +25,7 @@ None.
 - `:too_large` refuses a rate that doesn't fit in an F64, and a corrected tally that doesn't fit in an Int. It refuses a run whole if a total doesn't fit in an Int, or its length or mean rate in an F64. An uncertainty that overflows is infinite, and refuses nothing.
 
 ### Rounding
-An interval's *strain* is its lost events, times its true rate over its measured rate. The error that floats leave in its correction is in proportion to that.
+An interval's *strain* is its lost events, times its true rate over its measured rate. The error that floats leave in its correction grows with that.
 
 - A correction that's short of a half by up to 4 epsilons of its strain counts as a half, so times such as 0.1 and 0.3 act as their decimals would. That margin is its *allowance*. So 999,933 counts in 1 s with a dead time of 1 µs give 14,924,373,135, though the exact correction ends in 134.33. Where the allowance would be a quarter of a count or more, as at 3 × 10^14 lost events or very near saturation, none is made, and the last digits of the tally aren't certain.
 - In a run, each interval also gets the allowances of those before it, but no more than 0.0001 of a count from them, so that they can't build up. So an exact half may go down once the run's strains add up to about 10^11.

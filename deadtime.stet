@@ -7,22 +7,20 @@ pub module
 part run
 
 import math { ExactSum }
-import ./carry { Carry, is_rounding_error, parts_in }
 import ./curve
+import ./rounding {
+  Carry, extreme_excess, is_rounding_error, parts_in, parts_in_whole, strain_of, usual_excess,
+  usual_strain,
+}
 
 must only panic explicitly
 
 // The solver has one caller, which can't be given a detector that's still two-valued.
 claim never uses curve.low_branch_loss except [Detector.loss_at_reading]
 
-// How far rounding may have moved a reading, measured * dead time, as a share of it. A tally's two
-// times, their division and their product each round by up to half an epsilon, and this allows
-// twice that.
-const reading_error = 4.0 * F64.epsilon()
-
 // A reading of 1 is saturated: it leaves no live time, so no true rate gives it. But 10 counts in
 // 1e-5 with a dead time of 1e-6 come to just under 1 in floats, and would be corrected to 9e16.
-const saturated_reading = 1.0 - reading_error
+const saturated_reading = 1.0 - rounding.reading_error
 
 // The argument that can't describe a detector, with the value that was given.
 pub type InvalidDetector = dead_time(F64) | dead_time_uncertainty(F64) | paralyzable_fraction(F64)
@@ -281,7 +279,8 @@ fn Detector.true_tally(self, tally: Int, interval: F64) -> Int fails Refusal {
     succeeds and (F64(result - tally) - F64(tally) * (reading / (1.0 - reading))).abs() <= 0.52
   }
 
-  rounded_tally(tally, @loss_at_reading(measured_rate(tally, interval)))
+  loss = @loss_at_reading(measured_rate(tally, interval))
+  rounding.rounded_tally(tally, loss) else fail :too_large
 }
 
 fn check_interval(interval: F64) fails Refusal {
@@ -293,39 +292,6 @@ fn measured_rate(tally: Int, interval: F64) -> F64 fails Refusal {
   measured = F64(tally) / interval
   if not measured.is_finite() { fail :too_large }
   measured
-}
-
-fn rounded_tally(tally: Int, loss: F64) -> Int fails Refusal {
-  // Only the lost events pass through a float, which couldn't hold every tally exactly.
-  lost = lost_events(tally, loss) else fail :too_large
-  tally.checked_add(lost) else fail :too_large
-}
-
-// Returns the whole number nearest to tally * loss, with halves going up, or none if it is too
-// large.
-fn lost_events(tally: Int, loss: F64) -> Int? {
-  claim if 0 <= tally <= 1_000_000_000 and 0.0 <= loss <= 100.0 {
-    result is some(count) and -0.5 < F64(count) - F64(tally) * loss <= 0.51
-  }
-
-  lost = F64(tally) * loss
-  half = 0.5 - half_allowance(lost, loss)
-  whole = try lost.to_int()
-
-  // A branch here is 3 times slower.
-  whole.checked_add(if lost - F64(whole) >= half { 1 } else { 0 })
-}
-
-// Returns how far the lost events may fall short of a half and still count as one.
-fn half_allowance(lost: F64, loss: F64) -> F64 {
-  claim if lost >= 0.0 and loss >= 0.0 { 0.0 <= result < 0.25 }
-  claim if 0.0 <= lost * (1.0 + loss) <= 1e11 { result <= 1e-4 }
-
-  // A true half can come out just short of one, so whatever rounding can't tell from a half counts
-  // as one. The reading's error grows by 1 + loss on its way here. Once it reaches a quarter, a
-  // half can't be told from a whole number either, and allowing for it would only bias the result.
-  error = lost * (1.0 + loss) * reading_error
-  if error < 0.25 { error } else { 0.0 }
 }
 
 // The true rate is measured * (1 + loss), and the loss depends on measured * dead time.

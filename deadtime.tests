@@ -435,12 +435,6 @@ test "a half goes up in a large tally, and close to saturation" {
   expect_half_goes_up(tally, each(0, 12, 99_999, 9_999_999), each(-12, -7, 0))
 }
 
-test "a half that floats hold exactly goes up, even past the allowance for rounding" {
-  tally = (1 << 51) + 2
-  expect lost_events(tally, 0.25) == (1 << 49) + 1
-  expect lost_events(tally - 1, 0.25) == 1 << 49
-}
-
 test "a correction that's just short of a half goes down" {
   expect Detector.non_paralyzable(1.0 - 1e-14).true_tallies([1], 3.0) == [1]
 

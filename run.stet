@@ -48,10 +48,10 @@ pub fn Detector.true_run(self, intervals: [Interval]) -> Run fails Refusal uses 
   // At every point in the run, rounding has cost under half a count, and added at most a half and
   // the allowance for halves. That's tiny unless an interval is extreme.
   spec is_usual = every interval in intervals { not @is_extreme(interval) }
-  spec most_added = if is_usual { 500_300 } else { 751_000 }
+  spec excess = if is_usual { usual_excess } else { extreme_excess }
   claim if succeeds {
     every end in 0..=intervals.size {
-      is_rounding_error(@parts_owed(intervals[..end], result.entries[..end]), most_added)
+      is_rounding_error(@parts_owed(intervals[..end], result.entries[..end]), excess)
     }
   }
 
@@ -64,7 +64,7 @@ pub fn Detector.true_run(self, intervals: [Interval]) -> Run fails Refusal uses 
 
     // The carry keeps each new remainder in bounds, and earlier entries never change.
     invariant every end in 0..=at {
-      is_rounding_error(@parts_owed(intervals[..end], entries[..end]), most_added)
+      is_rounding_error(@parts_owed(intervals[..end], entries[..end]), excess)
     }
 
     entries.push(@next_entry(interval, edit carry))
@@ -79,19 +79,17 @@ fn Detector.next_entry(self, interval: Interval, edit carry: Carry) -> Entry fai
   proved require not @is_two_valued()
   claim if succeeds { @is_entry_for(interval, result) } else { fails Refusal.too_large }
   claim if succeeds {
-    carry.remainder == old carry.remainder + @exact_parts(interval) - result.tally() * (1 << 62)
+    carry.remainder == old carry.remainder + @exact_parts(interval) - parts_in_whole(result.tally())
   }
 
-  claim if not @is_extreme(interval) and is_rounding_error(old carry.remainder, 500_300) {
-    is_rounding_error(carry.remainder, 500_300)
+  claim if not @is_extreme(interval) and is_rounding_error(old carry.remainder, usual_excess) {
+    is_rounding_error(carry.remainder, usual_excess)
   }
 
   (loss, estimate) = @solve_interval(interval) catch reason { return :refused(reason) }
 
   // This tally fits by itself, so if the carry makes it overflow, the run's total does too.
-  lost = F64(interval.tally) * loss
-  added = carry.round(lost, half_allowance(lost, loss)) else fail :too_large
-  tally = interval.tally.checked_add(added) else fail :too_large
+  tally = carry.rounded_tally(interval.tally, loss) else fail :too_large
   uncertainty = uncertainty_of(estimate.uncertainty, @counting_uncertainty(interval, loss))
   :corrected(Correction { tally, rate: estimate.rate, uncertainty })
 }
@@ -116,20 +114,20 @@ spec fn Detector.is_entry_for(self, interval: Interval, entry: Entry) -> Bool {
   }
 }
 
-// An interval's exact correction, in 2^-62 of a count. It's 0 if the interval is refused.
+// An interval's exact correction, in parts of a count. It's 0 if the interval is refused.
 spec fn Detector.exact_parts(self, interval: Interval) -> Int {
   opaque
 
   if not @is_two_valued() and @solve_interval(interval) returns (loss, _) {
-    interval.tally * (1 << 62) + parts_in(F64(interval.tally) * loss)
+    parts_in_whole(interval.tally) + parts_in(F64(interval.tally) * loss)
   } else {
     0
   }
 }
 
-// The exact corrections less the corrected tallies, in 2^-62 of a count.
+// The exact corrections less the corrected tallies, in parts of a count.
 spec fn Detector.parts_owed(self, intervals: [Interval], entries: [Entry]) -> Int {
-  @exact_total(intervals) - entries.sum(entry => entry.tally()) * (1 << 62)
+  @exact_total(intervals) - parts_in_whole(entries.sum(entry => entry.tally()))
 }
 
 spec fn Detector.exact_total(self, intervals: [Interval]) -> Int {
@@ -137,13 +135,12 @@ spec fn Detector.exact_total(self, intervals: [Interval]) -> Int {
   @exact_total(intervals[..intervals.size - 1]) + @exact_parts(last)
 }
 
-// Whether the interval's lost events, times its true rate over its measured one, are over 10^11.
 spec fn Detector.is_extreme(self, interval: Interval) -> Bool {
   opaque
 
   not @is_two_valued()
     and @solve_interval(interval) returns (loss, _)
-    and F64(interval.tally) * loss * (1.0 + loss) > 1e11
+    and strain_of(F64(interval.tally) * loss, loss) > usual_strain
 }
 
 spec fn Entry.tally(self) -> Int {
@@ -215,7 +212,7 @@ fn Detector.solve_interval(self, interval: Interval) -> (F64, Estimate) fails Re
   check_interval(interval.length)
   measured = measured_rate(interval.tally, interval.length)
   loss = @loss_at_reading(measured)
-  _ = rounded_tally(interval.tally, loss)
+  if rounding.rounded_tally(interval.tally, loss) is none { fail :too_large }
   (loss, @estimate_at(measured, loss))
 }
 

@@ -250,7 +250,7 @@ test "a run agrees with whole-number arithmetic" (steps: List<Step>, scale: u8) 
       exact += tally * length * 5040 / live_time
       total += correction.tally
 
-      // This is the lost events times true rate / measured rate, whose limit is in NOTES.md.
+      // NOTES.md gives the limits that the strain puts on rounding.
       strain += F64(tally * (length - live_time) * length) / F64(live_time * live_time)
       if strain <= 1e11 { expect total == nearest(exact, 5040) }
       expect (F64(total * 5040 - exact) / 5040.0).abs() <= 0.5 + 2e-15 * strain
