@@ -205,7 +205,7 @@ fn Detector.estimate_at(self, measured: F64, loss: F64) -> Estimate fails Refusa
   Estimate { rate, uncertainty: @rate_uncertainty(measured, loss) }
 }
 
-// Corrects the tallies of intervals that each lasted `interval`, dead time included. Each result is
+// Corrects the tallies of intervals whose length is `interval`, dead time included. Each result is
 // rounded to the nearest whole number. One tally that's refused fails the whole list.
 pub fn Detector.true_tallies(self, tallies: [Int], interval: F64) -> List<Int>
     fails Refusal | RefusedTally uses nothing {
@@ -240,7 +240,7 @@ pub fn Detector.true_tallies(self, tallies: [Int], interval: F64) -> List<Int>
   }
 
   @check_branch()
-  check_interval(interval)
+  check_length(interval)
 
   var corrected = List<Int>()
   for index, tally in tallies {
@@ -253,43 +253,43 @@ pub fn Detector.true_tallies(self, tallies: [Int], interval: F64) -> List<Int>
 }
 
 // This says nothing of `:too_large`, except that it's never given for a negative tally.
-spec fn Detector.is_true_reason(self, reason: Refusal, tally: Int, interval: F64) -> Bool {
+spec fn Detector.is_true_reason(self, reason: Refusal, tally: Int, length: F64) -> Bool {
   match reason {
     :negative_tally(given) => given == tally and tally < 0
     :above_maximum(maximum) =>
-      @cannot_show(F64(tally) / interval) and identical(maximum, @max_measured_rate())
+      @cannot_show(F64(tally) / length) and identical(maximum, @max_measured_rate())
     :too_large => tally >= 0
     else => false
   }
 }
 
-fn Detector.true_tally(self, tally: Int, interval: F64) -> Int fails Refusal {
-  proved require interval > 0.0, not @is_two_valued()
+fn Detector.true_tally(self, tally: Int, length: F64) -> Int fails Refusal {
+  proved require length > 0.0, not @is_two_valued()
   claim if succeeds { result >= tally }
 
   // Over the range that real detectors work in, a non-paralyzable tally is never refused, and is
   // within 0.52 of its exact correction.
-  spec reading = F64(tally) / interval * @dead_time
+  spec reading = F64(tally) / length * @dead_time
   spec is_usual = @paralyzable_fraction == 0.0
     and 1e-15 <= @dead_time <= 1e3
     and 1 <= tally <= 1_000_000_000
-    and 1e-6 <= interval <= 1e9
+    and 1e-6 <= length <= 1e9
     and reading <= 0.99
   claim if is_usual {
     succeeds and (F64(result - tally) - F64(tally) * (reading / (1.0 - reading))).abs() <= 0.52
   }
 
-  loss = @loss_at_reading(measured_rate(tally, interval))
+  loss = @loss_at_reading(measured_rate(tally, length))
   rounding.rounded_tally(tally, loss) else fail :too_large
 }
 
-fn check_interval(interval: F64) fails Refusal {
-  if not (interval.is_finite() and interval > 0.0) { fail :invalid_interval(interval) }
+fn check_length(length: F64) fails Refusal {
+  if not (length.is_finite() and length > 0.0) { fail :invalid_interval(length) }
 }
 
-fn measured_rate(tally: Int, interval: F64) -> F64 fails Refusal {
+fn measured_rate(tally: Int, length: F64) -> F64 fails Refusal {
   if tally < 0 { fail :negative_tally(tally) }
-  measured = F64(tally) / interval
+  measured = F64(tally) / length
   if not measured.is_finite() { fail :too_large }
   measured
 }

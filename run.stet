@@ -1,4 +1,7 @@
 // Corrects a whole counting run, whose intervals can differ in length and be refused one by one.
+//
+// `solve_interval` solves or refuses each interval, `next_entry` rounds it, and `summarize` adds up
+// the entries. The terms that their claims use are at the end.
 
 part of deadtime
 
@@ -8,10 +11,6 @@ pub data Interval { tally: Int, length: F64 }
 // A rate's uncertainty from the dead time's, its uncertainty from counting statistics, and the root
 // of their squares' sum. Each is to first order, and may be infinite at the maximum.
 pub data Uncertainty { dead_time: F64, counting: F64, combined: F64 }
-
-fn uncertainty_of(dead_time: F64, counting: F64) -> Uncertainty {
-  Uncertainty { dead_time, counting, combined: dead_time.hypot(counting) }
-}
 
 // An interval's corrected tally, and the true rate for its measured rate.
 pub data Correction { tally: Int, rate: F64, uncertainty: Uncertainty }
@@ -74,7 +73,49 @@ pub fn Detector.true_run(self, intervals: [Interval]) -> Run fails Refusal uses 
   Run { entries, summary }
 }
 
-// Fails only if the run's total is too large.
+// What an interval gives by itself, before any rounding. The loss is the number of events lost for
+// each one counted.
+type Solution { loss: F64, estimate: Estimate }
+
+// Refuses what the list call would, and also a true rate that doesn't fit.
+fn Detector.solve_interval(self, interval: Interval) -> Solution fails Refusal {
+  proved require not @is_two_valued()
+
+  // These two are for the carry, which takes no negative amount, and keeps a tally of 0 at 0.
+  claim if succeeds {
+    result.loss >= 0.0 and F64(interval.tally) * result.loss >= 0.0
+  }
+
+  claim if succeeds and interval.tally == 0 { F64(interval.tally) * result.loss == 0.0 }
+
+  // `exact_parts` takes its loss from here, and this ties that loss to the entry's true rate.
+  spec shown = F64(interval.tally) / interval.length
+  claim if succeeds { result.estimate.rate == shown + shown * result.loss }
+
+  // The rest are for `next_entry`'s claim of `is_entry_for`. The first covers a refused entry, and
+  // the others each give a piece of a corrected one.
+  claim if fails reason { @is_entry_for(interval, :refused(reason)) }
+  claim if succeeds {
+    0.0 < interval.length < F64.infinity() and interval.tally >= 0
+  }
+
+  claim if succeeds { not @cannot_show(shown) }
+  claim if succeeds { @true_tally(interval.tally, interval.length) returns _ }
+  claim if succeeds {
+    @true_rate(shown) returns estimate and identical(estimate, result.estimate)
+  }
+
+  check_length(interval.length)
+  measured = measured_rate(interval.tally, interval.length)
+  loss = @loss_at_reading(measured)
+
+  // A tally that's too large by itself is refused here, so that it doesn't fail the whole run.
+  if rounding.rounded_tally(interval.tally, loss) is none { fail :too_large }
+  Solution { loss, estimate: @estimate_at(measured, loss) }
+}
+
+// Rounds an interval's solution with the carry, and gives it its error bars. Fails only if the
+// run's total is too large.
 fn Detector.next_entry(self, interval: Interval, edit carry: Carry) -> Entry fails Refusal {
   proved require not @is_two_valued()
   claim if succeeds { @is_entry_for(interval, result) } else { fails Refusal.too_large }
@@ -86,7 +127,7 @@ fn Detector.next_entry(self, interval: Interval, edit carry: Carry) -> Entry fai
     is_rounding_error(carry.remainder, usual_excess)
   }
 
-  (loss, estimate) = @solve_interval(interval) catch reason { return :refused(reason) }
+  Solution { loss, estimate } = @solve_interval(interval) catch reason { return :refused(reason) }
 
   // This tally fits by itself, so if the carry makes it overflow, the run's total does too.
   tally = carry.rounded_tally(interval.tally, loss) else fail :too_large
@@ -94,71 +135,19 @@ fn Detector.next_entry(self, interval: Interval, edit carry: Carry) -> Entry fai
   :corrected(Correction { tally, rate: estimate.rate, uncertainty })
 }
 
-// Whether the entry agrees with what the list call and the rate call give for its interval alone.
-spec fn Detector.is_entry_for(self, interval: Interval, entry: Entry) -> Bool {
-  opaque
+// The measured rate's standard deviation, times the slope of the true rate against it. The true
+// rate is measured * (1 + loss), and the loss depends on measured * dead time.
+fn Detector.counting_uncertainty(self, interval: Interval, loss: F64) -> F64 {
+  reading = F64(interval.tally) / interval.length * @dead_time
+  variance = F64(interval.tally) * curve.fano_factor(reading * (1.0 + loss), @paralyzable_fraction)
+  slope = 1.0 + loss + reading * curve.loss_slope(reading, loss, @paralyzable_fraction)
 
-  Interval { tally, length } = interval
-  if @is_two_valued() { return false }
-  if not (0.0 < length < F64.infinity()) { return entry is :refused(:invalid_interval(_)) }
-  match entry {
-    :refused(reason) => @is_true_reason(reason, tally, length)
-      and not (@true_tally(tally, length) returns _ and @true_rate(F64(tally) / length) returns _)
-    :corrected(correction) => correction.tally >= tally >= 0
-      and (tally > 0 or correction.tally == 0)
-      and not @cannot_show(F64(tally) / length)
-      and @true_tally(tally, length) returns _
-      and @true_rate(F64(tally) / length) returns estimate
-      and identical(correction.rate, estimate.rate)
-      and identical(correction.uncertainty.dead_time, estimate.uncertainty)
-  }
+  // Dividing first could give 0 times infinity.
+  variance.sqrt() * slope / interval.length
 }
 
-// An interval's exact correction, in parts of a count. It's 0 if the interval is refused.
-spec fn Detector.exact_parts(self, interval: Interval) -> Int {
-  opaque
-
-  if not @is_two_valued() and @solve_interval(interval) returns (loss, _) {
-    parts_in_whole(interval.tally) + parts_in(F64(interval.tally) * loss)
-  } else {
-    0
-  }
-}
-
-// The exact corrections less the corrected tallies, in parts of a count.
-spec fn Detector.parts_owed(self, intervals: [Interval], entries: [Entry]) -> Int {
-  @exact_total(intervals) - parts_in_whole(entries.sum(entry => entry.tally()))
-}
-
-spec fn Detector.exact_total(self, intervals: [Interval]) -> Int {
-  last = intervals.last() else return 0
-  @exact_total(intervals[..intervals.size - 1]) + @exact_parts(last)
-}
-
-spec fn Detector.is_extreme(self, interval: Interval) -> Bool {
-  opaque
-
-  not @is_two_valued()
-    and @solve_interval(interval) returns (loss, _)
-    and strain_of(F64(interval.tally) * loss, loss) > usual_strain
-}
-
-spec fn Entry.tally(self) -> Int {
-  if self is :corrected(correction) { correction.tally } else { 0 }
-}
-
-// Whether the summary's whole numbers cover just the corrected entries.
-spec fn is_summary_of(intervals: [Interval], entries: [Entry], summary: Summary?) -> Bool {
-  if entries.size != intervals.size { return false }
-  totals = summary else return every entry in entries { entry is :refused(_) }
-  totals.left_out == entries.count(entry => entry is :refused(_))
-    and totals.left_out < entries.size
-    and totals.corrected_total == entries.sum(entry => entry.tally())
-    and totals.measured_total
-      == range_list(0, entries.size)
-        .sum(i => if entries[i] is :corrected(_) { intervals[i].tally } else { 0 })
-    and totals.length.is_finite()
-    and totals.mean_rate.is_finite()
+fn uncertainty_of(dead_time: F64, counting: F64) -> Uncertainty {
+  Uncertainty { dead_time, counting, combined: dead_time.hypot(counting) }
 }
 
 // The remainder is what the exact corrections add up to, less the corrected tallies.
@@ -189,40 +178,71 @@ fn summarize(intervals: [Interval], entries: [Entry], remainder: F64) -> Summary
   Summary { measured_total, corrected_total, length, mean_rate, uncertainty, left_out }
 }
 
-// Returns an interval's loss and true rate. It refuses what the list call would, and also a true
-// rate that doesn't fit.
-fn Detector.solve_interval(self, interval: Interval) -> (F64, Estimate) fails Refusal {
-  proved require not @is_two_valued()
-  spec shown = F64(interval.tally) / interval.length
-  claim if succeeds { result.0 >= 0.0 and F64(interval.tally) * result.0 >= 0.0 }
-  claim if succeeds and interval.tally == 0 { F64(interval.tally) * result.0 == 0.0 }
-  claim if succeeds { result.1.rate == shown + shown * result.0 }
+// ## Terms for the claims
 
-  claim if fails reason { @is_entry_for(interval, :refused(reason)) }
-  claim if succeeds {
-    0.0 < interval.length < F64.infinity() and interval.tally >= 0
+// Whether the entry agrees with what the list call and the rate call give for its interval alone.
+spec fn Detector.is_entry_for(self, interval: Interval, entry: Entry) -> Bool {
+  opaque
+
+  Interval { tally, length } = interval
+  if @is_two_valued() { return false }
+  if not (0.0 < length < F64.infinity()) { return entry is :refused(:invalid_interval(_)) }
+  match entry {
+    :refused(reason) => @is_true_reason(reason, tally, length)
+      and not (@true_tally(tally, length) returns _ and @true_rate(F64(tally) / length) returns _)
+    :corrected(correction) => correction.tally >= tally >= 0
+      and (tally > 0 or correction.tally == 0)
+      and not @cannot_show(F64(tally) / length)
+      and @true_tally(tally, length) returns _
+      and @true_rate(F64(tally) / length) returns estimate
+      and identical(correction.rate, estimate.rate)
+      and identical(correction.uncertainty.dead_time, estimate.uncertainty)
   }
-
-  claim if succeeds { not @cannot_show(shown) }
-  claim if succeeds { @true_tally(interval.tally, interval.length) returns _ }
-  claim if succeeds {
-    @true_rate(shown) returns estimate and identical(estimate, result.1)
-  }
-
-  check_interval(interval.length)
-  measured = measured_rate(interval.tally, interval.length)
-  loss = @loss_at_reading(measured)
-  if rounding.rounded_tally(interval.tally, loss) is none { fail :too_large }
-  (loss, @estimate_at(measured, loss))
 }
 
-// The measured rate's standard deviation, times the slope of the true rate against it. The true
-// rate is measured * (1 + loss), and the loss depends on measured * dead time.
-fn Detector.counting_uncertainty(self, interval: Interval, loss: F64) -> F64 {
-  reading = F64(interval.tally) / interval.length * @dead_time
-  variance = F64(interval.tally) * curve.fano_factor(reading * (1.0 + loss), @paralyzable_fraction)
-  slope = 1.0 + loss + reading * curve.loss_slope(reading, loss, @paralyzable_fraction)
+// An interval's exact correction, in parts of a count. It's 0 if the interval is refused.
+spec fn Detector.exact_parts(self, interval: Interval) -> Int {
+  opaque
 
-  // Dividing first could give 0 times infinity.
-  variance.sqrt() * slope / interval.length
+  if not @is_two_valued() and @solve_interval(interval) returns Solution { loss, .. } {
+    parts_in_whole(interval.tally) + parts_in(F64(interval.tally) * loss)
+  } else {
+    0
+  }
+}
+
+// The exact corrections less the corrected tallies, in parts of a count.
+spec fn Detector.parts_owed(self, intervals: [Interval], entries: [Entry]) -> Int {
+  @exact_total(intervals) - parts_in_whole(entries.sum(entry => entry.tally()))
+}
+
+spec fn Detector.exact_total(self, intervals: [Interval]) -> Int {
+  last = intervals.last() else return 0
+  @exact_total(intervals[..intervals.size - 1]) + @exact_parts(last)
+}
+
+spec fn Detector.is_extreme(self, interval: Interval) -> Bool {
+  opaque
+
+  not @is_two_valued()
+    and @solve_interval(interval) returns Solution { loss, .. }
+    and strain_of(F64(interval.tally) * loss, loss) > usual_strain
+}
+
+spec fn Entry.tally(self) -> Int {
+  if self is :corrected(correction) { correction.tally } else { 0 }
+}
+
+// Whether the summary's whole numbers cover just the corrected entries.
+spec fn is_summary_of(intervals: [Interval], entries: [Entry], summary: Summary?) -> Bool {
+  if entries.size != intervals.size { return false }
+  totals = summary else return every entry in entries { entry is :refused(_) }
+  totals.left_out == entries.count(entry => entry is :refused(_))
+    and totals.left_out < entries.size
+    and totals.corrected_total == entries.sum(entry => entry.tally())
+    and totals.measured_total
+      == range_list(0, entries.size)
+        .sum(i => if entries[i] is :corrected(_) { intervals[i].tally } else { 0 })
+    and totals.length.is_finite()
+    and totals.mean_rate.is_finite()
 }
