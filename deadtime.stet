@@ -94,6 +94,8 @@ pub fn Detector.paralyzable(dead_time: F64, dead_time_uncertainty: F64 = 0.0) ->
     fails InvalidDetector uses nothing {
   claim succeeds == is_possible(dead_time, dead_time_uncertainty, 1.0)
   claim if succeeds { result.is_as_given(dead_time, dead_time_uncertainty, 1.0) }
+
+  // This follows from `is_as_given`. It's restated so that a slip in `is_two_valued` can't hide.
   claim if succeeds { result.is_two_valued() }
 
   checked_detector(dead_time, dead_time_uncertainty, 1.0)
@@ -112,6 +114,7 @@ pub fn Detector.hybrid(
     result.is_as_given(dead_time, dead_time_uncertainty, paralyzable_fraction)
   }
 
+  // This is restated on purpose, as it is in `paralyzable`.
   claim if succeeds and paralyzable_fraction == 1.0 { result.is_two_valued() }
 
   checked_detector(dead_time, dead_time_uncertainty, paralyzable_fraction)
@@ -174,13 +177,15 @@ spec fn Detector.cannot_show(self, measured: F64) -> Bool {
   not (measured <= @max_measured_rate()) or measured * @dead_time >= 1.0 - 4.0 * F64.epsilon()
 }
 
+// Whether this is a non-paralyzable detector with a realistic dead time, reading up to 99% of its
+// maximum. Accuracy is only proved there.
+spec fn Detector.is_in_working_range(self, measured: F64) -> Bool {
+  @paralyzable_fraction == 0.0 and 1e-15 <= @dead_time <= 1e3 and measured * @dead_time <= 0.99
+}
+
 // Returns the true rate at which this detector shows `measured`.
 pub fn Detector.true_rate(self, measured: F64) -> Estimate fails Refusal uses nothing {
   claim @is_two_valued() == (fails Refusal.two_valued)
-  claim if succeeds { 0.0 <= measured <= @max_measured_rate() }
-  claim if succeeds { result.rate.is_finite() and result.rate >= measured }
-  claim if succeeds and @dead_time_uncertainty == 0.0 { result.uncertainty == 0.0 }
-  claim if fails Refusal.above_maximum(maximum) { identical(maximum, @max_measured_rate()) }
   claim if not @is_two_valued() {
     if not (0.0 <= measured < F64.infinity()) {
       fails Refusal.invalid_rate(_)
@@ -191,8 +196,21 @@ pub fn Detector.true_rate(self, measured: F64) -> Estimate fails Refusal uses no
     }
   }
 
-  // Whatever the model and its maximum, the detector must have been live for some of the time.
+  claim if fails Refusal.above_maximum(maximum) { identical(maximum, @max_measured_rate()) }
+  claim if succeeds { result.rate.is_finite() and result.rate >= measured }
+  claim if succeeds and @dead_time_uncertainty == 0.0 { result.uncertainty == 0.0 }
+
+  // These two restate the refusal on purpose, so that a slip in `cannot_show` can't let a reading
+  // through. The second doesn't trust the maximum either, and only asks for some live time.
+  claim if succeeds { 0.0 <= measured <= @max_measured_rate() }
   claim if succeeds { measured * @dead_time < 1.0 }
+
+  // In the working range, a reading is never refused, and its true rate produces it again.
+  // `true_tally` has the same kind of claim for tallies.
+  claim if @is_in_working_range(measured) and 1e-9 <= measured <= 1e15 {
+    succeeds
+      and (result.rate / (1.0 + result.rate * @dead_time) - measured).abs() <= 1e-12 * measured
+  }
 
   @check_branch()
   if not is_amount(measured) { fail :invalid_rate(measured) }
@@ -228,15 +246,16 @@ pub fn Detector.true_tallies(self, tallies: [Int], interval: F64) -> List<Int>
 
   claim if succeeds { result.size == tallies.size }
   claim if succeeds {
+    every i, tally in tallies { result[i] == @true_tally(tally, interval) }
+  }
+
+  // These two follow from that, and are restated so that they don't rest on what `true_tally` does.
+  claim if succeeds {
     every i, tally in tallies { result[i] >= tally }
   }
 
   claim if succeeds {
     every tally in tallies { tally >= 0 and not @cannot_show(F64(tally) / interval) }
-  }
-
-  claim if succeeds {
-    every i, tally in tallies { result[i] == @true_tally(tally, interval) }
   }
 
   @check_branch()
@@ -267,15 +286,13 @@ fn Detector.true_tally(self, tally: Int, length: F64) -> Int fails Refusal {
   proved require length > 0.0, not @is_two_valued()
   claim if succeeds { result >= tally }
 
-  // Over the range that real detectors work in, a non-paralyzable tally is never refused, and is
-  // within 0.52 of its exact correction.
-  spec reading = F64(tally) / length * @dead_time
-  spec is_usual = @paralyzable_fraction == 0.0
-    and 1e-15 <= @dead_time <= 1e3
-    and 1 <= tally <= 1_000_000_000
-    and 1e-6 <= length <= 1e9
-    and reading <= 0.99
-  claim if is_usual {
+  // In the working range, a tally is never refused, and is within 0.52 of its exact correction.
+  // `true_rate` has the same kind of claim for rates.
+  spec measured = F64(tally) / length
+  spec reading = measured * @dead_time
+  claim if @is_in_working_range(measured)
+      and 1 <= tally <= 1_000_000_000
+      and 1e-6 <= length <= 1e9 {
     succeeds and (F64(result - tally) - F64(tally) * (reading / (1.0 - reading))).abs() <= 0.52
   }
 
