@@ -208,8 +208,8 @@ These proofs leave three gaps, which only tests cover:
 - How high a total comes out matches the table of factors above. That's by simulating detectors event by event at 50% and 80% of the maximum, and from a tally's variance for the whole table.
 - A written line has its three parts in order, and its numbers come back to the last bit, at every exponent and for both zeros.
 - A refused line's message gives the right code points, and one for an impossible value is printable ASCII too.
-- Each ban, as it's printed above, stops a project's main program, its other programs, its loose scripts, a web page and a library for another language (test/ban_reach.sh).
-- A line gets around none of the bans, and a program can't set the assumption itself or call the solver (test/ban.sh).
+- Each ban, as it's printed above, stops a project's main program, its other programs, its loose scripts, a web page and a library for another language (test/bans_cover_project.sh).
+- A line gets around none of the bans, and a program can't set the assumption itself or call the solver (test/bans_have_no_bypass.sh).
 - The package offers nothing but what's listed in test/interface.txt, so a new way to the low branch can't be added unnoticed (test/interface.sh).
 
 Two things are checked at run time. The solver would panic if it worked out a negative loss of events at the curve's peak, and a run would if a fraction of a count didn't fit in its remainder.
