@@ -1,6 +1,7 @@
 // Checks what README.md says of how high a run's total comes out.
 import random
 import ./deadtime { Detector, Interval, Summary }
+import ./helpers { is_close, summary_of }
 
 const readme: Str = embed "README.md"
 
@@ -60,8 +61,9 @@ fn measured_deviation(detector: Detector, measured: F64, length: F64) -> F64 {
   (measured * fano / length).sqrt()
 }
 
-fn summary_of(detector: Detector, intervals: [Interval]) -> Summary {
-  summary = detector.true_run(intervals).summary else panic("the run has no summary")
+// Returns the summary of a run that must have no interval left out.
+fn full_summary(detector: Detector, intervals: [Interval]) -> Summary {
+  summary = summary_of(detector.true_run(intervals))
   expect summary.left_out == 0
   summary
 }
@@ -69,13 +71,9 @@ fn summary_of(detector: Detector, intervals: [Interval]) -> Summary {
 // Returns how high the run's total is, as a share of what it would be with its intervals merged.
 // Both have the same counts, so this is far less noisy than comparing with the source's rate.
 fn excess(detector: Detector, intervals: [Interval]) -> F64 {
-  apart = summary_of(detector, intervals)
-  merged = summary_of(detector, [Interval { tally: apart.measured_total, length: apart.length }])
+  apart = full_summary(detector, intervals)
+  merged = full_summary(detector, [Interval { tally: apart.measured_total, length: apart.length }])
   apart.mean_rate / merged.mean_rate - 1.0
-}
-
-fn is_within(share: F64, actual: F64, stated: F64) -> Bool {
-  (actual / stated - 1.0).abs() <= share
 }
 
 // A simulation of this many intervals finds the excess to about 3%.
@@ -84,7 +82,7 @@ const interval_count = 3000
 test "a busy paralyzable detector's total is as high as README.md says" {
   detector = Detector.paralyzable(1e-6).assume_low_branch()
   intervals = simulated(detector, 500_000.0, 1e-3, interval_count)
-  expect is_within(0.1, excess(detector, intervals), 0.0039)
+  expect is_close(excess(detector, intervals), 0.0039, 0.1)
   expect readme.contains("about 0.39% high")
 }
 
@@ -94,7 +92,7 @@ test "a simulated detector's total is high by README.md's factor, under every mo
   detector = Detector.hybrid(1e-6, 0.0, fraction).assume_low_branch()
   source = detector.true_rate(detector.max_measured_rate() * F64(percent) / 100.0).rate
   intervals = simulated(detector, source, 1e-3, interval_count)
-  expect is_within(0.1, excess(detector, intervals), stated_factor(model, percent) * 0.001)
+  expect is_close(excess(detector, intervals), stated_factor(model, percent) * 0.001, 0.1)
 }
 
 // Returns a total's excess at this reading, in units of the dead time over an interval's length.
@@ -109,11 +107,11 @@ test "every factor in README.md's table is right, whatever the times" {
   percent = each(percents)
   dead_time = each(1e-9, 1e-6, 0.25)
   factor = factor_at(percent, fraction, dead_time, dead_time * each(1e7, 1e9))
-  expect is_within(0.03, factor, stated_factor(model, percent))
+  expect is_close(factor, stated_factor(model, percent), 0.03)
 }
 
 test "a non-paralyzable detector's factor is 1 at any reading" {
-  expect is_within(0.01, factor_at(each(1..100), 0.0, 1e-6, 1000.0), 1.0)
+  expect is_close(factor_at(each(1..100), 0.0, 1e-6, 1000.0), 1.0, 0.01)
 }
 
 test "any hybrid's factor is between the other two models'" (thousandths: u16) {

@@ -1,5 +1,6 @@
 import random
 import ./deadtime { Interval, Refusal }
+import ./helpers { message, tallies_of }
 
 fn number_bits(detector: Detector) -> List<u64> {
   numbers = [detector.dead_time, detector.dead_time_uncertainty, detector.paralyzable_fraction]
@@ -25,13 +26,7 @@ test "parts come in any order, and a missing uncertainty is 0" {
   expect detector.max_measured_rate() == 1000.0
 
   run = detector.true_run(List.filled(5, Interval { tally: 20, length: 1.0 }))
-  tallies = run.entries.filter_map(entry => if entry is :corrected(correction) {
-    some(correction.tally)
-  } else {
-    none
-  })
-
-  expect tallies == [20, 21, 20, 21, 20]
+  expect tallies_of(run) == [20, 21, 20, 21, 20]
 }
 
 test "a line can give a paralyzable detector, or one with no dead time" {
@@ -64,7 +59,7 @@ test "a line break before or inside a name makes a malformed part" {
   part = "{before}{space}{after}"
   line = "dead_time=1e-4 {part}"
   expect from_line(line) fails InvalidLine.malformed_part(quoted) and quoted == part
-  expect refusal_text(line).starts_with("\"{before}<U+{shown}>{after}\" isn't")
+  expect line_message(line).starts_with("\"{before}<U+{shown}>{after}\" isn't")
 }
 
 test "a line break doesn't come before an earlier bad part, and is ignored around a line" {
@@ -172,12 +167,9 @@ test "an impossible value is refused as it is when a detector is made" {
   expect from_line(line) fails InvalidDetector(found) and found == refusal
 }
 
-fn refusal_text(line: Str) -> Text {
-  _ = from_line(line) catch refusal { return "{refusal}" }
-  "accepted"
-}
+fn line_message(line: Str) -> Text { message(() => from_line(line)) }
 
-test refusal_text {
+test line_message {
   "dead_time=100us"        => `"dead_time=100us" isn't a name, = and a decimal number with no unit`
   "deadtime=1"             => `"deadtime=1" doesn't name dead_time, uncertainty or fraction`
   "fraction=0 fraction=1"  => `"fraction=1" repeats a name`
@@ -189,18 +181,18 @@ test refusal_text {
 test "a message shows an escape by its code point, and the refusal holds the real one" {
   line = "dead_time=1e-4 fraction=0.3\u{1b}[2J"
   expect from_line(line) fails InvalidLine.malformed_part("fraction=0.3\u{1b}[2J")
-  expect refusal_text(line).starts_with(`"fraction=0.3<U+001B>[2J" isn't`)
+  expect line_message(line).starts_with(`"fraction=0.3<U+001B>[2J" isn't`)
 }
 
 test "a message shows a character that isn't ASCII by its code point" {
-  expect refusal_text("dead_time=100\u{b5}s fraction=0").starts_with(`"dead_time=100<U+00B5>s" `)
-  expect refusal_text("\u{1f600}").starts_with(`"<U+1F600>" `)
+  expect line_message("dead_time=100\u{b5}s fraction=0").starts_with(`"dead_time=100<U+00B5>s" `)
+  expect line_message("\u{1f600}").starts_with(`"<U+1F600>" `)
 }
 
 test "a byte order mark isn't white space, and shows in the unknown name" {
   line = "\u{feff}dead_time=1e-4 fraction=0"
   expect from_line(line) fails InvalidLine.unknown_name("\u{feff}dead_time=1e-4")
-  expect refusal_text(line)
+  expect line_message(line)
     == `"<U+FEFF>dead_time=1e-4" doesn't name dead_time, uncertainty or fraction`
 }
 
@@ -231,7 +223,7 @@ test "any line's message is printable ASCII, whatever it's refused for" (text: T
     "dead_time=0 fraction={each("1e999", "-1e999")}",
   )
 
-  expect refusal_text(line).chars.all(char => char is ' '..='~')
+  expect line_message(line).chars.all(char => char is ' '..='~')
 }
 
 test "a written line has all three numbers in order, and no line ending" {

@@ -1,8 +1,6 @@
-const not_amounts: List<F64> = [-1e-300, -1.0, F64.infinity(), -F64.infinity(), F64.nan()]
+import ./helpers { is_close, message }
 
-fn is_close(actual: F64, expected: F64, relative: F64) -> Bool {
-  actual.is_near(expected, expected.abs() * relative)
-}
+const not_amounts: List<F64> = [-1e-300, -1.0, F64.infinity(), -F64.infinity(), F64.nan()]
 
 test "a non-paralyzable detector that's dead for a fifth of the time misses a fifth" {
   expect is_close(Detector.non_paralyzable(2e-6).true_rate(100_000.0).rate, 125_000.0, 1e-15)
@@ -275,12 +273,6 @@ test "an uncertainty is found even if the rate's square doesn't fit in a float" 
 
 test "an uncertainty that's negative or not finite is refused" {
   expect Detector.hybrid(1e-6, each(not_amounts), 0.5) fails :dead_time_uncertainty(_)
-}
-
-// Returns the message that a call fails with.
-fn message<T, E: Shown>(call: fn() -> T fails E) -> Text {
-  _ = call() catch failure { return "{failure}" }
-  panic("the call succeeded")
 }
 
 test "each model names the argument that's impossible, with its value" {

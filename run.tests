@@ -1,3 +1,5 @@
+import ./helpers { is_close, summary_of, tallies_of }
+
 // Corrects a run whose intervals are written as (tally, length).
 fn run_of(detector: Detector, pairs: [(Int, F64)]) -> Run {
   detector.true_run(pairs.map(((tally, length)) => Interval { tally, length }))
@@ -6,11 +8,6 @@ fn run_of(detector: Detector, pairs: [(Int, F64)]) -> Run {
 fn Entry.correction(self) -> Correction {
   :corrected(correction) = self else panic("the entry was refused")
   correction
-}
-
-// Returns the tallies of the entries that were corrected.
-fn Run.tallies(self) -> List<Int> {
-  @entries.filter(entry => entry is :corrected(_)).map(entry => entry.correction().tally)
 }
 
 // Shows a rate with its uncertainties from the dead time, from counting and combined.
@@ -23,17 +20,16 @@ fn Entry.figures(self, places: Int) -> Text {
   figures(@correction().rate, @correction().uncertainty, places)
 }
 
-fn Run.totals(self) -> Summary { @summary else panic("the run has no summary") }
-
 fn Run.summary_text(self, places: Int) -> Text {
-  Summary { measured_total, corrected_total, length, mean_rate, uncertainty, left_out } = @totals()
+  Summary { measured_total, corrected_total, length, mean_rate, uncertainty, left_out } =
+    summary_of(self)
   mean = figures(mean_rate, uncertainty, places)
   "{measured_total} to {corrected_total} in {length} at {mean}, {left_out} left out"
 }
 
 test "a run's intervals can differ in length" {
   run = run_of(Detector.non_paralyzable(100e-6, 2e-6), [(5000, 1.0), (0, 0.5), (4000, 2.0)])
-  expect run.tallies() == [10_000, 0, 5000]
+  expect tallies_of(run) == [10_000, 0, 5000]
   expect run.entries.map(entry => entry.correction().rate) == [10_000.0, 0.0, 2500.0]
   expect run.entries.map(entry => entry.figures(2))
     == ["10000 (200, 141.42, 244.95)", "0 (0, 0, 0)", "2500 (12.5, 39.53, 41.46)"]
@@ -55,7 +51,7 @@ test "a refused interval keeps its place, and the rest of the run is corrected" 
     :refused(:negative_tally(-1)),
     :refused(:invalid_interval(0.0)),
   ]
-  expect run.tallies() == [20, 0, 21]
+  expect tallies_of(run) == [20, 0, 21]
   expect run.summary_text(3) == "40 to 41 in 3 at 13.605 (0, 2.151, 2.151), 3 left out"
 }
 
@@ -69,7 +65,7 @@ test "a paralyzable detector's run needs the low-branch call, whatever is in it"
 test "a paralyzable detector's run is corrected after the low-branch call" {
   detector = Detector.paralyzable(1e-6, 0.01e-6).assume_low_branch()
   run = run_of(detector, [(200_000, 1.0), (400_000, 1.0), (150_000, 0.5)])
-  expect run.tallies() == [259_171, 244_701]
+  expect tallies_of(run) == [259_171, 244_701]
   expect run.entries[0].figures(1) == "259171.1 (906.7, 605.9, 1090.5)"
   expect run.entries[2].figures(1) == "489402.2 (4690.9, 1565.2, 4945.1)"
   expect run.entries[1] is :refused(:above_maximum(maximum)) and maximum.to_fixed(1) == "367879.4"
@@ -182,38 +178,38 @@ fn repeated(count: Size, tally: Int, length: F64) -> List<(Int, F64)> {
 test "a run carries the remainders that a list drops" {
   detector = Detector.non_paralyzable(1e-3)
   run = run_of(detector, repeated(5, 20, 1.0))
-  expect run.tallies() == [20, 21, 20, 21, 20]
+  expect tallies_of(run) == [20, 21, 20, 21, 20]
   expect run.entries.all(entry => entry.figures(3) == "20.408 (0, 4.563, 4.563)")
-  expect run.totals().corrected_total == 102
+  expect summary_of(run).corrected_total == 102
   expect detector.true_tallies([20, 20, 20, 20, 20], 1.0) == [20, 20, 20, 20, 20]
-  expect run_of(Detector.non_paralyzable(1.0), repeated(4, 1, 3.0)).tallies() == [2, 1, 2, 1]
+  expect tallies_of(run_of(Detector.non_paralyzable(1.0), repeated(4, 1, 3.0))) == [2, 1, 2, 1]
 }
 
 test "the order of a run can move a count between its entries, and leaves its summary alone" {
   (first, second, tallies) = each((20, 19, [20, 20]), (19, 20, [19, 21]))
   run = run_of(Detector.non_paralyzable(1e-3), [(first, 1.0), (second, 1.0)])
-  expect run.tallies() == tallies
-  expect run.totals().corrected_total == 40
-  expect run.totals().mean_rate.to_fixed(3) == "19.888"
+  expect tallies_of(run) == tallies
+  expect summary_of(run).corrected_total == 40
+  expect summary_of(run).mean_rate.to_fixed(3) == "19.888"
 }
 
 test "a hybrid detector's run carries its remainders" {
   run = run_of(Detector.hybrid(100e-6, 2e-6, 0.3), repeated(100, 2000, 1.0))
-  expect run.tallies()[..6] == [2543, 2542, 2543, 2543, 2543, 2542]
-  expect run.tallies().sum() == 254_273
+  expect tallies_of(run)[..6] == [2543, 2542, 2543, 2543, 2543, 2542]
+  expect tallies_of(run).sum() == 254_273
   expect run.entries.all(entry => entry.figures(2) == "2542.73 (14.97, 58, 59.9)")
   expect run.summary_text(2) == "200000 to 254273 in 100 at 2542.73 (14.97, 5.8, 16.05), 0 left out"
 }
 
 test "a million small tallies lose nothing to rounding" {
   run = run_of(Detector.non_paralyzable(200e-6), repeated(1_000_000, 10, 0.1))
-  tallies = run.tallies()
+  tallies = tallies_of(run)
   expect tallies.all(tally => tally == 10 or tally == 11)
   expect tallies[..5] == [10, 10, 11, 10, 10]
   expect tallies.sum() == 10_204_082
-  expect run.totals().corrected_total == 10_204_082
-  expect run.totals().length == 100_000.0
-  expect run.totals().mean_rate.is_near(100.0 / 0.98, 1e-13)
+  expect summary_of(run).corrected_total == 10_204_082
+  expect summary_of(run).length == 100_000.0
+  expect summary_of(run).mean_rate.is_near(100.0 / 0.98, 1e-13)
 }
 
 // Returns the whole number nearest to a fraction, with halves going up.
@@ -263,7 +259,7 @@ test "every half in a long run goes up, however small its parts and however its 
   detector = Detector.non_paralyzable(F64.from_decimal(1, exponent))
   run = run_of(detector, repeated(30_000, 1, F64.from_decimal(1 + live_time, exponent)))
   var total = 0
-  for i, tally in run.tallies() {
+  for i, tally in tallies_of(run) {
     total += tally
     expect total == nearest((i + 1) * (1 + live_time), live_time)
   }
@@ -272,10 +268,10 @@ test "every half in a long run goes up, however small its parts and however its 
 test "a half goes up in a run that's close to saturation" {
   // The exact corrections add up to 16,030,342.5, which floats make over a millionth too low.
   pairs = repeated(5, 253, 1522e-9) + repeated(159, 255, 1534e-9) + [(1, 10e-9)]
-  expect run_of(Detector.non_paralyzable(6e-9), pairs).totals().corrected_total == 16_030_343
+  expect summary_of(run_of(Detector.non_paralyzable(6e-9), pairs)).corrected_total == 16_030_343
 
   // These are 1.5 and 20,001, though floats make the second one 20,000.99999994.
-  expect run_of(Detector.non_paralyzable(1.0), [(1, 3.0), (1, 1.00005)]).tallies() == [2, 20_001]
+  expect tallies_of(run_of(Detector.non_paralyzable(1.0), [(1, 3.0), (1, 1.00005)])) == [2, 20_001]
 }
 
 test "a run of one interval rounds a half as the list call does" {
@@ -292,18 +288,18 @@ test "the allowance for halves doesn't build up over a run" {
   // The last ones lose 0.4998 and then 0.0002.
   busy = repeated(100, 1 << 40, F64(1 << 41))
   run = run_of(Detector.non_paralyzable(1.0), busy + [(1, 1.0 + 1.0 / 0.4998), (1, 5001.0)])
-  expect run.tallies() == List.filled(100, 1 << 41) + [1, 2]
+  expect tallies_of(run) == List.filled(100, 1 << 41) + [1, 2]
 }
 
 test "a count that a large allowance added is given back, but not from what was measured" {
   // The exact corrections end in 134.33, and then are 0, 1.000001 and 1001.001.
   run = run_of(Detector.non_paralyzable(1e-6), [(999_933, 1.0), (0, 1.0), (1, 1.0), (1000, 1.0)])
-  expect run.tallies() == [14_924_373_135, 0, 1, 1000]
+  expect tallies_of(run) == [14_924_373_135, 0, 1, 1000]
 }
 
 test "a tally that no float can hold keeps every count in a run" {
   pairs = [((1 << 53) + 1, 1.0), ((1 << 62) + 1, 1.0)]
-  expect run_of(Detector.non_paralyzable(each(0.0, 1e-40)), pairs).tallies()
+  expect tallies_of(run_of(Detector.non_paralyzable(each(0.0, 1e-40)), pairs))
     == [(1 << 53) + 1, (1 << 62) + 1]
 }
 
@@ -328,14 +324,14 @@ test "the counting uncertainty matches a high-precision reference, in any unit o
 
   // The reading's own rounding counts for more as the live time runs out.
   tolerance = 1e-14 / (1.0 - F64(tally) / length / unit / detector.max_measured_rate())
-  expect (uncertainty.counting * unit).is_near(expected, expected * tolerance)
+  expect is_close(uncertainty.counting * unit, expected, tolerance)
   expect uncertainty.combined == uncertainty.counting
 }
 
 test "a non-paralyzable counting uncertainty is the rate over the tally's root, up to saturation" {
   length = 100.0 * (1.0 + 0.5.powi(each(0..=49)))
   correction = run_of(Detector.non_paralyzable(1.0), [(100, length)]).entries[0].correction()
-  expect correction.uncertainty.counting.is_near(correction.rate / 10.0, correction.rate * 1e-15)
+  expect is_close(correction.uncertainty.counting, correction.rate / 10.0, 1e-14)
 }
 
 test "at the peak, the counting uncertainty is huge or infinite, and never NaN" {
@@ -357,14 +353,14 @@ test "at the peak, the counting uncertainty is huge or infinite, and never NaN" 
 
 test "a dead time of 0 loses nothing in a run, but its uncertainty carries over" {
   run = run_of(Detector.non_paralyzable(0.0, 1e-3), [(100, 1.0)])
-  expect run.tallies() == [100]
+  expect tallies_of(run) == [100]
   expect run.entries[0].figures(2) == "100 (10, 10, 14.14)"
 }
 
 test "an uncertainty that overflows is infinite, and refuses nothing" {
   run = run_of(Detector.non_paralyzable(1e-6, 1e300), [(200_000, 1.0)])
-  expect run.tallies() == [250_000]
-  uncertainty = each(run.entries[0].correction().uncertainty, run.totals().uncertainty)
+  expect tallies_of(run) == [250_000]
+  uncertainty = each(run.entries[0].correction().uncertainty, summary_of(run).uncertainty)
   expect uncertainty.counting.to_fixed(2) == "559.02"
   expect uncertainty.dead_time == F64.infinity() and uncertainty.combined == F64.infinity()
 }
@@ -372,7 +368,7 @@ test "an uncertainty that overflows is infinite, and refuses nothing" {
 test "a run whose total doesn't fit is refused whole" {
   detector = Detector.non_paralyzable(0.0)
   huge = 5_000_000_000_000_000_000
-  expect run_of(detector, [(huge, 1.0)]).tallies() == [huge]
+  expect tallies_of(run_of(detector, [(huge, 1.0)])) == [huge]
   expect run_of(detector, repeated(2, huge, 1.0)) fails :too_large
   expect run_of(detector, repeated(2, 1, 1e308)) fails :too_large
 
@@ -386,7 +382,8 @@ test "a run's total is accepted right up to the largest Int" {
   detector = Detector.non_paralyzable(1.0)
   small = (1, 1.0 + 1.0 / 0.3)
   square = F64(largest) * F64(largest)
-  expect run_of(detector, [small, (largest - 1, square / 0.1)]).totals().corrected_total == largest
+  expect summary_of(run_of(detector, [small, (largest - 1, square / 0.1)])).corrected_total
+    == largest
   expect run_of(detector, [small, (largest - each(0, 1), square / 0.3)]) fails :too_large
 }
 
@@ -399,11 +396,9 @@ test "an interval that's too large by itself is left out, and doesn't refuse the
 test "a summary is the same in any unit of time" {
   unit = 1.0.ldexp(each(-900, 900))
   pairs = [(5000, 1.0), (0, 0.5), (4000, 2.0)]
-  expected = run_of(Detector.hybrid(5e-5, 2e-6, 0.3), pairs).totals()
-  summary = run_of(
-    Detector.hybrid(5e-5 * unit, 2e-6 * unit, 0.3),
-    pairs.map(((tally, length)) => (tally, length * unit)),
-  ).totals()
+  expected = summary_of(run_of(Detector.hybrid(5e-5, 2e-6, 0.3), pairs))
+  scaled_pairs = pairs.map(((tally, length)) => (tally, length * unit))
+  summary = summary_of(run_of(Detector.hybrid(5e-5 * unit, 2e-6 * unit, 0.3), scaled_pairs))
 
   expect figures(summary.mean_rate * unit, summary.uncertainty.times(unit), 9)
     == figures(expected.mean_rate, expected.uncertainty, 9)
@@ -422,7 +417,7 @@ fn expect_sound_run(detector: Detector, intervals: [Interval]) {
   run = detector.true_run(intervals) catch :too_large {
     // One of the totals has to be near its limit.
     kept = intervals.filter(interval => detector.true_run([interval]).summary is not none)
-    alone = kept.map(interval => detector.true_run([interval]).totals())
+    alone = kept.map(interval => summary_of(detector.true_run([interval])))
     expect alone.sum(summary => F64(summary.corrected_total)) > 9.2e18
       or alone.sum(summary => summary.length) > 1.79e308
     return
@@ -446,7 +441,7 @@ fn expect_sound_run(detector: Detector, intervals: [Interval]) {
   expect without_refused.entries == run.entries.filter(entry => entry is :corrected(_))
   expect without_refused.summary == run.summary.map(summary => Summary { ..summary, left_out: 0 })
   if run.summary is some(summary) {
-    expect (summary.mean_rate * summary.length).is_near(exact, 1e-12 * exact)
+    expect is_close(summary.mean_rate * summary.length, exact, 1e-12)
     expect_sound(summary.uncertainty)
   }
 }
@@ -467,10 +462,10 @@ test "an infinite uncertainty makes the summary's infinite, however little its i
   for percent in 1..100 {
     detector = Detector.hybrid(1e-200, 1e-202, F64(percent) / 100.0)
     run = run_of(detector, [(1, 1.0 / detector.max_measured_rate()), (0, 1e300)])
-    expect_sound(run.totals().uncertainty)
+    expect_sound(summary_of(run).uncertainty)
     if run.entries[0] is :corrected(first) and first.uncertainty.counting == F64.infinity() {
       infinite += 1
-      expect run.totals().uncertainty == first.uncertainty
+      expect summary_of(run).uncertainty == first.uncertainty
     }
   }
 
