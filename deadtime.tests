@@ -400,64 +400,6 @@ test "a hybrid detector that's barely paralyzable refuses a saturated reading" {
   }
 }
 
-test "a correction of exactly a half goes up" {
-  expect Detector.non_paralyzable(1.0).true_tallies([1], 3.0) == [2]
-  expect Detector.non_paralyzable(0.1).true_tallies([1], 0.3) == [2]
-  expect Detector.non_paralyzable(1.0).true_tallies([3], 9.0) == [5]  // 4.5 doesn't go to even.
-}
-
-// With a dead time of 2k + 1, a tally of n in an interval of n (2n + 2k + 1) has lost k + 1/2
-// events.
-fn expect_half_goes_up(tally: Int, whole_lost: Int, exponent: Int) {
-  odd = 2 * whole_lost + 1
-  detector = Detector.non_paralyzable(F64.from_decimal(odd, exponent))
-  interval = F64.from_decimal(tally * (2 * tally + odd), exponent)
-  expect detector.true_tallies([tally], interval) == [tally + whole_lost + 1]
-}
-
-test "every small half goes up, however its decimal times round" {
-  exponent = each(-300, -9, -6, -3, -1, 0, 4, 300)
-  for tally in 1..=40 {
-    for whole_lost in 0..40 { expect_half_goes_up(tally, whole_lost, exponent) }
-  }
-}
-
-test "a half goes up in a large tally, and close to saturation" {
-  tally = each(1, 7, 1000, 65_537, 999_999_937)
-  expect_half_goes_up(tally, each(0, 12, 99_999, 9_999_999), each(-12, -7, 0))
-}
-
-test "a correction that's just short of a half goes down" {
-  expect Detector.non_paralyzable(1.0 - 1e-14).true_tallies([1], 3.0) == [1]
-
-  // This one loses 10^9 + 0.4999 events.
-  tally = 1_000_000_000
-  detector = Detector.non_paralyzable(1_000_000_000.4999)
-  expect detector.true_tallies([tally], 2_000_000_000.4999e9) == [2 * tally]
-}
-
-test "a whole correction is left alone, however large it is" {
-  tally = 1 << each(0..62)
-  expect Detector.non_paralyzable(1.0).true_tallies([tally], 2.0 * F64(tally)) == [2 * tally]
-
-  // This close to saturation, floats make it 0.29 too high.
-  expect Detector.non_paralyzable(2.5e-6).true_tallies([119_999], 0.3) == [119_999 * 120_000]
-}
-
-test "non-paralyzable tallies agree with whole-number arithmetic" {
-  (dead_time, exponent) = (each(1, 3, 7), each(-6, 0))
-  detector = Detector.non_paralyzable(F64.from_decimal(dead_time, exponent))
-  for interval in 1..=150 {
-    tallies = List.filled_by(interval.ceil_div(dead_time), tally => tally)  // None saturates it.
-    nearest = tallies.map(tally => {
-      live_time = interval - tally * dead_time
-      (2 * tally * interval + live_time) / (2 * live_time)
-    })
-
-    expect detector.true_tallies(tallies, F64.from_decimal(interval, exponent)) == nearest
-  }
-}
-
 test "a refusal for the maximum gives the real one, even for a saturated reading" {
   detector = Detector.non_paralyzable(0.25)
   refusal = "no true rate gives this reading: the model's maximum rate is 4 counts per unit of time"

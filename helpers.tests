@@ -6,6 +6,11 @@ pub fn is_close(actual: F64, expected: F64, share: F64) -> Bool {
   actual.is_near(expected, expected.abs() * share)
 }
 
+// Returns the whole number nearest to a fraction, with halves going up.
+pub fn nearest(numerator: Int, denominator: Int) -> Int {
+  (2 * numerator + denominator) / (2 * denominator)
+}
+
 // Returns the message that a call fails with.
 pub fn message<T, E: Shown>(call: fn() -> T fails E) -> Text {
   _ = call() catch failure { return "{failure}" }

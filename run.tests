@@ -1,4 +1,4 @@
-import ./helpers { is_close, summary_of, tallies_of }
+import ./helpers { is_close, nearest, summary_of, tallies_of }
 
 // Corrects a run whose intervals are written as (tally, length).
 fn run_of(detector: Detector, pairs: [(Int, F64)]) -> Run {
@@ -210,11 +210,6 @@ test "a million small tallies lose nothing to rounding" {
   expect summary_of(run).corrected_total == 10_204_082
   expect summary_of(run).length == 100_000.0
   expect summary_of(run).mean_rate.is_near(100.0 / 0.98, 1e-13)
-}
-
-// Returns the whole number nearest to a fraction, with halves going up.
-fn nearest(numerator: Int, denominator: Int) -> Int {
-  (2 * numerator + denominator) / (2 * denominator)
 }
 
 // With whole-number times, a non-paralyzable correction is exactly tally * length / live time. Each
