@@ -2,43 +2,9 @@ import ./helpers { is_close, message }
 
 const not_amounts: List<F64> = [-1e-300, -1.0, F64.infinity(), -F64.infinity(), F64.nan()]
 
-test "a non-paralyzable detector that's dead for a fifth of the time misses a fifth" {
-  expect is_close(Detector.non_paralyzable(2e-6).true_rate(100_000.0).rate, 125_000.0, 1e-15)
-}
+const fractions: List<F64> = [5e-324, 1e-300, 1e-32, 1e-16, 1e-8, 0.01, 0.5, 0.99, 1.0 - 1e-16, 1.0]
 
-test "a non-paralyzable detector refuses its maximum and above, and takes what's just below" {
-  dead_time = each(1e-9, 2e-6, 1.0, 49.0)
-  detector = Detector.non_paralyzable(dead_time)
-  maximum = 1.0 / dead_time
-  expect detector.max_measured_rate() == maximum
-  expect detector.true_rate(maximum) fails :above_maximum(_)
-  expect detector.true_rate(maximum * 2.0) fails :above_maximum(_)
-  expect detector.true_rate(maximum.nextafter(0.0)) fails :above_maximum(_)
-  expect detector.true_rate(maximum * (1.0 - 2e-15)).rate > maximum * 4e14
-}
-
-test "with no dead time, nothing is lost" {
-  detector = Detector.non_paralyzable(each(0.0, -0.0))
-  measured = each(0.0, 12.5, F64.max_value())
-  expect detector.true_rate(measured).rate == measured
-}
-
-test "a dead time or a rate that's negative or not finite is refused" {
-  bad = each(not_amounts)
-  expect Detector.non_paralyzable(bad) fails :dead_time(_)
-  expect Detector.non_paralyzable(1e-6).true_rate(bad) fails :invalid_rate(_)
-}
-
-test "a true rate that overflows is refused" {
-  expect Detector.non_paralyzable(9e-309).true_rate(1e308) fails :too_large
-}
-
-test "a true rate is refused as too large only if it doesn't fit" {
-  detector = Detector.hybrid(each(0.0, 1e-320, 1e-310, 4e-309), 0.0, each(0.0, 0.5, 1.0))
-  for step in 0..=100 {
-    expect_inverted(detector.assume_low_branch(), F64.max_value() * (F64(step) / 100.0))
-  }
-}
+// ## The model that the answers are checked against
 
 // The model as the textbooks give it, which shares nothing with the package's own form.
 fn shown_rate(rate: F64, dead_time: F64, fraction: F64) -> F64 {
@@ -50,6 +16,13 @@ fn shown_rate(rate: F64, dead_time: F64, fraction: F64) -> F64 {
 fn is_rising(rate: F64, dead_time: F64, fraction: F64) -> Bool {
   load = rate * dead_time
   fraction * load * (1.0 + (1.0 - fraction) * load) < 1.0
+}
+
+// The derivative of the true rate by the dead time, from differentiating `shown_rate` by hand.
+fn rate_slope(rate: F64, dead_time: F64, fraction: F64) -> F64 {
+  load = rate * dead_time
+  rate * rate * (1.0 + fraction * (1.0 - fraction) * load)
+    / (1.0 - fraction * load * (1.0 + (1.0 - fraction) * load))
 }
 
 // Checks that a reading is either refused for a true reason, or gets the low rate that produces it.
@@ -83,6 +56,83 @@ fn expect_inverted(detector: Detector, measured: F64) {
   expect uncertainty >= 0.0
 }
 
+// ## Making a detector
+
+test "a hybrid detector's ends are the other two models" {
+  expect Detector.hybrid(2e-6, 0.0, each(0.0, -0.0)) == Detector.non_paralyzable(2e-6)
+  expect Detector.hybrid(2e-6, 0.0, 1.0) == Detector.paralyzable(2e-6)
+  expect Detector.hybrid(2e-6, 0.0, 1.0).true_rate(1000.0) fails :two_valued
+  expect Detector.hybrid(2e-6, 5e-8, 0.0) == Detector.non_paralyzable(2e-6, 5e-8)
+  expect Detector.hybrid(2e-6, 5e-8, 1.0) == Detector.paralyzable(2e-6, 5e-8)
+}
+
+test "a dead time that's negative or not finite is refused" {
+  expect Detector.non_paralyzable(each(not_amounts)) fails :dead_time(_)
+}
+
+test "an uncertainty that's negative or not finite is refused" {
+  expect Detector.hybrid(1e-6, each(not_amounts), 0.5) fails :dead_time_uncertainty(_)
+}
+
+test "a paralyzable fraction outside 0 to 1 is refused" {
+  expect Detector.hybrid(1e-6, 0.0, each(not_amounts + [1.0 + 1e-15])) fails :paralyzable_fraction(
+    _
+  )
+}
+
+// ## The low branch
+
+test "a paralyzable detector refuses every reading, even that of no events" {
+  expect Detector.paralyzable(1e-6).true_rate(each(0.0, 1.0, 3e5, 1e9)) fails :two_valued
+}
+
+test "a paralyzable detector's tallies need the low-branch call, even if there are none" {
+  detector = Detector.paralyzable(1e-6)
+  expect detector.true_tallies([], 1.0) fails Refusal.two_valued
+  expect detector.true_tallies([200_000], 1.0) fails Refusal.two_valued
+  expect detector.assume_low_branch().true_tallies([200_000], 1.0) == [259_171]
+}
+
+test "being two-valued comes before any other refusal" {
+  detector = Detector.paralyzable(each(0.0, 1e-6))
+  expect detector.true_rate(each(not_amounts)) fails :two_valued
+  expect detector.true_tallies([-1], each(0.0, 1.0)) fails Refusal.two_valued
+}
+
+test "the low branch is the lower of the two rates that give a reading" {
+  // Since 2 ln 2 exp(-2 ln 2) = ln 2 exp(-ln 2), these two rates read the same.
+  (weak, strong) = (2.0.ln() * 1e6, 4.0.ln() * 1e6)
+  detector = Detector.paralyzable(1e-6).assume_low_branch()
+  expect is_close(detector.true_rate(shown_rate(each(weak, strong), 1e-6, 1.0)).rate, weak, 1e-14)
+}
+
+test "assuming the low branch changes nothing for the other models" {
+  detector = Detector.hybrid(1e-6, 0.0, each(0.0, 0.5))
+  expect detector.assume_low_branch().true_rate(2e5) == detector.true_rate(2e5)
+}
+
+test "a swamped hybrid detector gives the low rate, with no marked call" {
+  expect shown_rate(5_000_000.0, 1e-6, 0.5).round() == 117_264.0
+  estimate = Detector.hybrid(1e-6, 0.01e-6, 0.5).true_rate(117_264.0)
+  expect (estimate.rate.to_fixed(1), estimate.uncertainty.to_fixed(1)) == ("133759.9", "199.1")
+}
+
+// ## True rates
+
+test "a non-paralyzable detector that's dead for a fifth of the time misses a fifth" {
+  expect is_close(Detector.non_paralyzable(2e-6).true_rate(100_000.0).rate, 125_000.0, 1e-15)
+}
+
+test "a rate that's negative or not finite is refused" {
+  expect Detector.non_paralyzable(1e-6).true_rate(each(not_amounts)) fails :invalid_rate(_)
+}
+
+test "with no dead time, nothing is lost" {
+  detector = Detector.non_paralyzable(each(0.0, -0.0))
+  measured = each(0.0, 12.5, F64.max_value())
+  expect detector.true_rate(measured).rate == measured
+}
+
 type Share = u16 where it < 1000
 
 test "a hybrid detector recovers the rate that produced a reading" (percent: u8, share: Share) {
@@ -97,25 +147,25 @@ test "any reading on any hybrid detector is inverted or rightly refused" (a: F64
   expect_inverted(Detector.hybrid(a.abs(), a.abs() / 10.0, b.abs() % 1.0), c.abs())
 }
 
-const fractions: List<F64> = [5e-324, 1e-300, 1e-32, 1e-16, 1e-8, 0.01, 0.5, 0.99, 1.0 - 1e-16, 1.0]
+// Each row is a fraction, a reading, its true rate and that rate's uncertainty, for a dead time of
+// 2e-6 with an uncertainty of 5e-8. They were worked out to 50 digits with Python's mpmath.
+const references: List<(F64, F64, F64, F64)> = [
+  (0.001, 450000.0, 4941487.208213692, 1381413.6076377798),
+  (0.25, 10.0, 10.000200004875134, 5.000243760094152e-06),
+  (0.25, 100000.0, 126813.14194718294, 911.0731957560088),
+  (0.5, 200000.0, 471909.8959263093, 45064.47963801157),
+  (0.9, 150000.0, 244148.93631314527, 5771.791629862888),
+  (1.0, 180000.0, 403042.1579854088, 41884.95168062042),
+]
 
-// Returns the maximum, or if the fraction is so tiny that that's saturated, a reading just below.
-fn highest_reading(detector: Detector) -> F64 {
-  min(detector.max_measured_rate(), (1.0 - 6.0 * F64.epsilon()) / detector.dead_time)
+test "rates and uncertainties match a high-precision reference" {
+  (fraction, measured, rate, uncertainty) = each(references)
+  estimate = Detector.hybrid(2e-6, 5e-8, fraction).assume_low_branch().true_rate(measured)
+  expect is_close(estimate.rate, rate, 1e-14)
+  expect is_close(estimate.uncertainty, uncertainty, 1e-13)
 }
 
-test "readings from zero right up to the peak are inverted, and the next one is refused" {
-  detector =
-    Detector.hybrid(each(1e-9, 3e-4, 1.0, 49.0, 1e200), 1e-200, each(fractions)).assume_low_branch()
-  maximum = detector.max_measured_rate()
-  for power in 0..=60 {
-    expect_inverted(detector, maximum * 0.5.powi(power))
-    expect_inverted(detector, maximum * (1.0 - 0.5.powi(power)))
-  }
-
-  expect detector.true_rate(highest_reading(detector)).rate > maximum
-  expect detector.true_rate(maximum.nextafter(F64.infinity())) fails :above_maximum(_)
-}
+// ## The maximum
 
 test "the maximum is the highest rate that the detector shows" {
   fraction = each(0.01, 0.2, 0.5, 0.9, 1.0)
@@ -146,6 +196,31 @@ test "the maximum matches a high-precision reference, whatever the dead time" {
   expect is_close(detector.max_measured_rate(), maximum / dead_time, 1e-15)
 }
 
+test "the paralyzable maximum is 1 / (e * dead time), where the true rate is 1 / dead time" {
+  detector = Detector.paralyzable(1e-6).assume_low_branch()
+  expect is_close(detector.max_measured_rate(), 367_879.441_171_442_3, 1e-15)
+  expect is_close(detector.true_rate(detector.max_measured_rate()).rate, 1e6, 1e-7)
+  expect detector.true_rate(367_880.0) fails :above_maximum(_)
+}
+
+// Returns the maximum, or if the fraction is so tiny that that's saturated, a reading just below.
+fn highest_reading(detector: Detector) -> F64 {
+  min(detector.max_measured_rate(), (1.0 - 6.0 * F64.epsilon()) / detector.dead_time)
+}
+
+test "readings from zero right up to the peak are inverted, and the next one is refused" {
+  detector =
+    Detector.hybrid(each(1e-9, 3e-4, 1.0, 49.0, 1e200), 1e-200, each(fractions)).assume_low_branch()
+  maximum = detector.max_measured_rate()
+  for power in 0..=60 {
+    expect_inverted(detector, maximum * 0.5.powi(power))
+    expect_inverted(detector, maximum * (1.0 - 0.5.powi(power)))
+  }
+
+  expect detector.true_rate(highest_reading(detector)).rate > maximum
+  expect detector.true_rate(maximum.nextafter(F64.infinity())) fails :above_maximum(_)
+}
+
 test "the solver reaches the peak without a panic, however small the fraction" {
   for power in 0..=1074 {
     detector = Detector.hybrid(1.0, 0.1, 1.0.ldexp(-power)).assume_low_branch()
@@ -154,48 +229,64 @@ test "the solver reaches the peak without a panic, however small the fraction" {
   }
 }
 
-test "a hybrid detector's ends are the other two models" {
-  expect Detector.hybrid(2e-6, 0.0, each(0.0, -0.0)) == Detector.non_paralyzable(2e-6)
-  expect Detector.hybrid(2e-6, 0.0, 1.0) == Detector.paralyzable(2e-6)
-  expect Detector.hybrid(2e-6, 0.0, 1.0).true_rate(1000.0) fails :two_valued
-  expect Detector.hybrid(2e-6, 5e-8, 0.0) == Detector.non_paralyzable(2e-6, 5e-8)
-  expect Detector.hybrid(2e-6, 5e-8, 1.0) == Detector.paralyzable(2e-6, 5e-8)
+test "a refusal holds the maximum as a rate, even for a tally that's below that figure" {
+  detector = Detector.non_paralyzable(0.25)
+  expect detector.true_rate(6.0) fails :above_maximum(maximum) and maximum == 4.0
+  expect detector.true_tallies([1, 3], 0.5) fails RefusedTally { reason, .. }
+    and reason == :above_maximum(4.0)
+  expect detector.true_run([Interval { tally: 3, length: 0.5 }]).entries
+    == [:refused(:above_maximum(4.0))]
 }
 
-test "a paralyzable fraction outside 0 to 1 is refused" {
-  expect Detector.hybrid(1e-6, 0.0, each(not_amounts + [1.0 + 1e-15])) fails :paralyzable_fraction(
-    _
-  )
+// ## Saturation
+
+test "a non-paralyzable detector refuses its maximum and above, and takes what's just below" {
+  dead_time = each(1e-9, 2e-6, 1.0, 49.0)
+  detector = Detector.non_paralyzable(dead_time)
+  maximum = 1.0 / dead_time
+  expect detector.max_measured_rate() == maximum
+  expect detector.true_rate(maximum) fails :above_maximum(_)
+  expect detector.true_rate(maximum * 2.0) fails :above_maximum(_)
+  expect detector.true_rate(maximum.nextafter(0.0)) fails :above_maximum(_)
+  expect detector.true_rate(maximum * (1.0 - 2e-15)).rate > maximum * 4e14
 }
 
-test "a paralyzable detector refuses every reading, even that of no events" {
-  expect Detector.paralyzable(1e-6).true_rate(each(0.0, 1.0, 3e5, 1e9)) fails :two_valued
+test "a saturated interval is refused, however its decimal times round" {
+  (digits, exponent, tally) = (each(1, 3, 7, 25), each(-9, -7, -6, -4), each(1, 10, 33, 1000))
+  detector = Detector.non_paralyzable(F64.from_decimal(digits, exponent))
+  interval = F64.from_decimal(digits * tally, exponent)
+  expect detector.true_tallies([tally], interval) fails RefusedTally {
+    index: 0,
+    reason: :above_maximum(_),
+  }
+
+  expect detector.true_tallies([tally - 1], interval) == [tally * (tally - 1)]
 }
 
-test "the low branch is the lower of the two rates that give a reading" {
-  // Since 2 ln 2 exp(-2 ln 2) = ln 2 exp(-ln 2), these two rates read the same.
-  (weak, strong) = (2.0.ln() * 1e6, 4.0.ln() * 1e6)
-  detector = Detector.paralyzable(1e-6).assume_low_branch()
-  expect is_close(detector.true_rate(shown_rate(each(weak, strong), 1e-6, 1.0)).rate, weak, 1e-14)
+test "a hybrid detector that's barely paralyzable refuses a saturated reading" {
+  detector = Detector.hybrid(1e-6, 0.0, 1e-40)
+  expect detector.true_rate(1e6) fails :above_maximum(_)
+  expect detector.true_tallies([10], 1e-5) fails RefusedTally {
+    index: 0,
+    reason: :above_maximum(_),
+  }
 }
 
-test "the paralyzable maximum is 1 / (e * dead time), where the true rate is 1 / dead time" {
-  detector = Detector.paralyzable(1e-6).assume_low_branch()
-  expect is_close(detector.max_measured_rate(), 367_879.441_171_442_3, 1e-15)
-  expect is_close(detector.true_rate(detector.max_measured_rate()).rate, 1e6, 1e-7)
-  expect detector.true_rate(367_880.0) fails :above_maximum(_)
+test "no model corrects a saturated reading, however its decimal times round" {
+  (digits, exponent, tally) = (each(1, 3, 7, 25), each(-9, -7, -6, -4), each(1, 10, 33, 1000))
+  dead_time = F64.from_decimal(digits, exponent)
+  interval = F64.from_decimal(digits * tally, exponent)
+  for power in 0..=1074 {
+    detector = Detector.hybrid(dead_time, 0.0, 1.0.ldexp(-power)).assume_low_branch()
+    expect detector.true_rate(F64(tally) / interval) fails :above_maximum(_)
+    expect detector.true_tallies([tally], interval) fails RefusedTally {
+      index: 0,
+      reason: :above_maximum(_),
+    }
+  }
 }
 
-test "a swamped hybrid detector gives the low rate, with no marked call" {
-  expect shown_rate(5_000_000.0, 1e-6, 0.5).round() == 117_264.0
-  estimate = Detector.hybrid(1e-6, 0.01e-6, 0.5).true_rate(117_264.0)
-  expect (estimate.rate.to_fixed(1), estimate.uncertainty.to_fixed(1)) == ("133759.9", "199.1")
-}
-
-test "assuming the low branch changes nothing for the other models" {
-  detector = Detector.hybrid(1e-6, 0.0, each(0.0, 0.5))
-  expect detector.assume_low_branch().true_rate(2e5) == detector.true_rate(2e5)
-}
+// ## The uncertainty from the dead time
 
 test "the non-paralyzable uncertainty is the true rate squared times the dead time's" {
   estimate = Detector.non_paralyzable(2e-6, 1e-8).true_rate(100_000.0)
@@ -218,13 +309,6 @@ test "the uncertainty is how far the rate moves with the dead time" (percent: u8
   measured = detector.max_measured_rate() * F64(share) / 1000.0
   spread = low_rate(measured, 1e-6 + 1e-12, fraction) - low_rate(measured, 1e-6 - 1e-12, fraction)
   expect is_close(detector.true_rate(measured).uncertainty, spread / 2.0, 1e-5)
-}
-
-// The derivative of the true rate by the dead time, from differentiating `shown_rate` by hand.
-fn rate_slope(rate: F64, dead_time: F64, fraction: F64) -> F64 {
-  load = rate * dead_time
-  rate * rate * (1.0 + fraction * (1.0 - fraction) * load)
-    / (1.0 - fraction * load * (1.0 + (1.0 - fraction) * load))
 }
 
 test "the uncertainty matches its formula at every scale, from no reading to near the maximum" {
@@ -271,42 +355,8 @@ test "an uncertainty is found even if the rate's square doesn't fit in a float" 
   expect is_close(estimate.uncertainty, 0.01 / dead_time, 1e-14)
 }
 
-test "an uncertainty that's negative or not finite is refused" {
-  expect Detector.hybrid(1e-6, each(not_amounts), 0.5) fails :dead_time_uncertainty(_)
-}
-
-test "each model names the argument that's impossible, with its value" {
-  bad_time = "the dead time must be finite and not negative, but is -2"
-  expect message(() => Detector.non_paralyzable(-2.0, 1.0)) == bad_time
-  expect message(() => Detector.paralyzable(-2.0, 1.0)) == bad_time
-  expect message(() => Detector.hybrid(-2.0, 1.0, 0.5)) == bad_time
-
-  bad_uncertainty = "the dead time's uncertainty must be finite and not negative, but is -3"
-  expect message(() => Detector.non_paralyzable(1.0, -3.0)) == bad_uncertainty
-  expect message(() => Detector.paralyzable(1.0, -3.0)) == bad_uncertainty
-  expect message(() => Detector.hybrid(1.0, -3.0, 0.5)) == bad_uncertainty
-
-  bad_fraction = "the paralyzable fraction must be from 0 to 1, but is 4"
-  expect message(() => Detector.hybrid(1.0, 0.0, 4.0)) == bad_fraction
-}
-
-// Each row is a fraction, a reading, its true rate and that rate's uncertainty, for a dead time of
-// 2e-6 with an uncertainty of 5e-8. They were worked out to 50 digits with Python's mpmath.
-const references: List<(F64, F64, F64, F64)> = [
-  (0.001, 450000.0, 4941487.208213692, 1381413.6076377798),
-  (0.25, 10.0, 10.000200004875134, 5.000243760094152e-06),
-  (0.25, 100000.0, 126813.14194718294, 911.0731957560088),
-  (0.5, 200000.0, 471909.8959263093, 45064.47963801157),
-  (0.9, 150000.0, 244148.93631314527, 5771.791629862888),
-  (1.0, 180000.0, 403042.1579854088, 41884.95168062042),
-]
-
-test "rates and uncertainties match a high-precision reference" {
-  (fraction, measured, rate, uncertainty) = each(references)
-  estimate = Detector.hybrid(2e-6, 5e-8, fraction).assume_low_branch().true_rate(measured)
-  expect is_close(estimate.rate, rate, 1e-14)
-  expect is_close(estimate.uncertainty, uncertainty, 1e-13)
-}
+// ## Lists
+// rounding.tests has the tests of halves.
 
 test "tallies are corrected in order, to the nearest whole number" {
   // The exact corrections are 111.1, 0, 1000, 1.001, 428.6 and 111.1.
@@ -326,11 +376,10 @@ test "each corrected tally is its true rate times the interval" (percent: u8, ta
   }
 }
 
-test "a paralyzable detector's tallies need the low-branch call, even if there are none" {
-  detector = Detector.paralyzable(1e-6)
-  expect detector.true_tallies([], 1.0) fails Refusal.two_valued
-  expect detector.true_tallies([200_000], 1.0) fails Refusal.two_valued
-  expect detector.assume_low_branch().true_tallies([200_000], 1.0) == [259_171]
+test "a tally that no float can hold keeps every count" {
+  tallies: List<Int> = [(1 << 53) + 1, Int.max_value()]
+  detector = Detector.hybrid(each(0.0, 1e-40), 0.0, each(0.0, 0.5))
+  expect detector.true_tallies(tallies, 1.0) == tallies
 }
 
 test "the first tally that's refused fails the list, and is named" {
@@ -353,10 +402,17 @@ test "an interval that isn't finite and above 0 is refused" {
   )
 }
 
-test "a tally that no float can hold keeps every count" {
-  tallies: List<Int> = [(1 << 53) + 1, Int.max_value()]
-  detector = Detector.hybrid(each(0.0, 1e-40), 0.0, each(0.0, 0.5))
-  expect detector.true_tallies(tallies, 1.0) == tallies
+// ## Results that are too large
+
+test "a true rate that overflows is refused" {
+  expect Detector.non_paralyzable(9e-309).true_rate(1e308) fails :too_large
+}
+
+test "a true rate is refused as too large only if it doesn't fit" {
+  detector = Detector.hybrid(each(0.0, 1e-320, 1e-310, 4e-309), 0.0, each(0.0, 0.5, 1.0))
+  for step in 0..=100 {
+    expect_inverted(detector.assume_low_branch(), F64.max_value() * (F64(step) / 100.0))
+  }
 }
 
 test "a tally whose rate or correction overflows is refused" {
@@ -365,61 +421,42 @@ test "a tally whose rate or correction overflows is refused" {
     .true_tallies([Int.max_value()], interval) fails RefusedTally { index: 0, reason: :too_large }
 }
 
-test "a saturated interval is refused, however its decimal times round" {
-  (digits, exponent, tally) = (each(1, 3, 7, 25), each(-9, -7, -6, -4), each(1, 10, 33, 1000))
-  detector = Detector.non_paralyzable(F64.from_decimal(digits, exponent))
-  interval = F64.from_decimal(digits * tally, exponent)
-  expect detector.true_tallies([tally], interval) fails RefusedTally {
+test "a corrected tally is accepted right up to the largest Int" {
+  // Each of these loses 3 events, since a tiny loss is about tally * dead time / interval.
+  largest = Int.max_value()
+  detector = Detector.hybrid(3.0 / F64(largest), 0.0, each(0.0, 0.5))
+  expect detector.true_tallies([largest - 3], F64(largest)) == [largest]
+  expect detector.true_tallies([largest - 2], F64(largest)) fails RefusedTally {
     index: 0,
-    reason: :above_maximum(_),
-  }
-
-  expect detector.true_tallies([tally - 1], interval) == [tally * (tally - 1)]
-}
-
-test "no model corrects a saturated reading, however its decimal times round" {
-  (digits, exponent, tally) = (each(1, 3, 7, 25), each(-9, -7, -6, -4), each(1, 10, 33, 1000))
-  dead_time = F64.from_decimal(digits, exponent)
-  interval = F64.from_decimal(digits * tally, exponent)
-  for power in 0..=1074 {
-    detector = Detector.hybrid(dead_time, 0.0, 1.0.ldexp(-power)).assume_low_branch()
-    expect detector.true_rate(F64(tally) / interval) fails :above_maximum(_)
-    expect detector.true_tallies([tally], interval) fails RefusedTally {
-      index: 0,
-      reason: :above_maximum(_),
-    }
+    reason: :too_large,
   }
 }
 
-test "a hybrid detector that's barely paralyzable refuses a saturated reading" {
-  detector = Detector.hybrid(1e-6, 0.0, 1e-40)
-  expect detector.true_rate(1e6) fails :above_maximum(_)
-  expect detector.true_tallies([10], 1e-5) fails RefusedTally {
-    index: 0,
-    reason: :above_maximum(_),
-  }
+// ## Messages
+
+test "each model names the argument that's impossible, with its value" {
+  bad_time = "the dead time must be finite and not negative, but is -2"
+  expect message(() => Detector.non_paralyzable(-2.0, 1.0)) == bad_time
+  expect message(() => Detector.paralyzable(-2.0, 1.0)) == bad_time
+  expect message(() => Detector.hybrid(-2.0, 1.0, 0.5)) == bad_time
+
+  bad_uncertainty = "the dead time's uncertainty must be finite and not negative, but is -3"
+  expect message(() => Detector.non_paralyzable(1.0, -3.0)) == bad_uncertainty
+  expect message(() => Detector.paralyzable(1.0, -3.0)) == bad_uncertainty
+  expect message(() => Detector.hybrid(1.0, -3.0, 0.5)) == bad_uncertainty
+
+  bad_fraction = "the paralyzable fraction must be from 0 to 1, but is 4"
+  expect message(() => Detector.hybrid(1.0, 0.0, 4.0)) == bad_fraction
 }
 
-test "a refusal for the maximum gives the real one, even for a saturated reading" {
+test "a refusal for the maximum gives the real one as a rate, even for a saturated reading" {
   detector = Detector.non_paralyzable(0.25)
   refusal = "no true rate gives this reading: the model's maximum rate is 4 counts per unit of time"
-  expect message(() => detector.true_rate(each(4.0.nextafter(0.0), 4.0, 5.0))) == refusal
-  expect message(() => detector.true_tallies([0, each(8, 9)], 2.0))
-    == "the tally at index 1 was refused: {refusal}"
-}
+  expect message(() => detector.true_rate(each(4.0.nextafter(0.0), 4.0, 5.0, 6.0))) == refusal
 
-test "a tally that's below the maximum's figure is told that the maximum is a rate" {
-  detector = Detector.non_paralyzable(0.25)
-  refusal = "no true rate gives this reading: the model's maximum rate is 4 counts per unit of time"
-  expect message(() => detector.true_tallies([1, 3], 0.5))
+  (first, second, length) = each((0, 8, 2.0), (0, 9, 2.0), (1, 3, 0.5))
+  expect message(() => detector.true_tallies([first, second], length))
     == "the tally at index 1 was refused: {refusal}"
-  expect message(() => detector.true_rate(6.0)) == refusal
-
-  expect detector.true_rate(6.0) fails :above_maximum(maximum) and maximum == 4.0
-  expect detector.true_tallies([1, 3], 0.5) fails RefusedTally { reason, .. }
-    and reason == :above_maximum(4.0)
-  expect detector.true_run([Interval { tally: 3, length: 0.5 }]).entries
-    == [:refused(:above_maximum(4.0))]
 }
 
 // Returns the figure that a message gives as the maximum, in counts per unit of time.
@@ -462,21 +499,4 @@ test "the other refusals say what was wrong" {
     == "the tally at index 0 was refused: a tally can't be negative, but is -4"
   expect message(() => detector.true_tallies([9], 1e-308))
     == "the tally at index 0 was refused: the result is too large to represent"
-}
-
-test "being two-valued comes before any other refusal" {
-  detector = Detector.paralyzable(each(0.0, 1e-6))
-  expect detector.true_rate(each(not_amounts)) fails :two_valued
-  expect detector.true_tallies([-1], each(0.0, 1.0)) fails Refusal.two_valued
-}
-
-test "a corrected tally is accepted right up to the largest Int" {
-  // Each of these loses 3 events, since a tiny loss is about tally * dead time / interval.
-  largest = Int.max_value()
-  detector = Detector.hybrid(3.0 / F64(largest), 0.0, each(0.0, 0.5))
-  expect detector.true_tallies([largest - 3], F64(largest)) == [largest]
-  expect detector.true_tallies([largest - 2], F64(largest)) fails RefusedTally {
-    index: 0,
-    reason: :too_large,
-  }
 }
