@@ -7,6 +7,8 @@ fn number_bits(detector: Detector) -> List<u64> {
   numbers.map(number => number.bits())
 }
 
+// ## Reading a line
+
 fn expect_tube(detector: Detector) {
   estimate = detector.true_rate(2000.0)
   expect (estimate.rate.to_fixed(2), estimate.uncertainty.to_fixed(2)) == ("2542.73", "14.97")
@@ -34,50 +36,7 @@ test "a line can give a paralyzable detector, or one with no dead time" {
   expect from_line("dead_time=0 fraction=+0.5").max_measured_rate() == F64.infinity()
 }
 
-test "a paralyzable detector's line needs the low-branch call, and can't stand in for it" {
-  detector = from_line("dead_time=1e-6 fraction={each("1", "0.99999999999999999")}")
-  expect detector.true_rate(2e5) fails :two_valued
-  expect detector.assume_low_branch().true_rate(2e5).rate.to_fixed(1) == "259171.1"
-  expect from_line("dead_time=1e-6 fraction=1 low_branch=1") fails InvalidLine.unknown_name(
-    "low_branch=1"
-  )
-}
-
-test "any white space around a line is ignored" {
-  space = each("", " \t ", "\n", "\r\n", "\u{b}\u{c}", "\u{a0}\u{2028}")
-  expect from_line("{space}dead_time=1 \t fraction=0{space}") == Detector.non_paralyzable(1.0)
-}
-
-test "only spaces and tabs separate parts" {
-  line = "dead_time=1{each("\n", "\r\n", "\u{c}", "\u{a0}", ",", ";", "")}fraction=0"
-  expect from_line(line) fails InvalidLine.malformed_part(quoted) and quoted == line
-}
-
-test "a line break before or inside a name makes a malformed part" {
-  (space, shown) = each(("\n", "000A"), ("\r", "000D"), ("\u{2028}", "2028"), ("\u{a0}", "00A0"))
-  (before, after) = each(("", "fraction=0"), ("frac", "tion=0"))
-  part = "{before}{space}{after}"
-  line = "dead_time=1e-4 {part}"
-  expect from_line(line) fails InvalidLine.malformed_part(quoted) and quoted == part
-  expect line_message(line).starts_with("\"{before}<U+{shown}>{after}\" isn't")
-}
-
-test "a line break doesn't come before an earlier bad part, and is ignored around a line" {
-  expect from_line("deadtime=1e-4 \nfraction=0") fails InvalidLine.unknown_name("deadtime=1e-4")
-  expect from_line("\ndead_time=1e-4 fraction=0\n") == Detector.non_paralyzable(1e-4)
-}
-
-// All of Unicode's white space, but for the space and the tab, which separate parts.
-const inner_spaces = "\n\u{b}\u{c}\r\u{85}\u{a0}\u{1680}\u{2000}\u{2001}\u{2002}\u{2003}\u{2004}"
-  + "\u{2005}\u{2006}\u{2007}\u{2008}\u{2009}\u{200a}\u{2028}\u{2029}\u{202f}\u{205f}\u{3000}"
-
-test "any white space anywhere in a part makes it malformed, whatever its name" {
-  plain = each("uncertainty=+1.5e-6", "dead_time=1", "oops=1")
-  at = each(0..=plain.size)
-  part = "{plain[..at]}{each(inner_spaces.char_list())}{plain[at..]}"
-  expect from_line("dead_time=1 {part} fraction=0") fails InvalidLine.malformed_part(quoted)
-    and quoted == part
-}
+// ## Values
 
 test "a value is any decimal number, and is read as the nearest float" {
   (text, value) = each(
@@ -94,6 +53,13 @@ test "a value is any decimal number, and is read as the nearest float" {
   )
 
   expect from_line("dead_time={text} fraction=0").dead_time.bits() == value.bits()
+}
+
+test "nothing else is a value" {
+  words = ["", "nan", "inf", "-inf", "Infinity", "0x1", "1_0", "1f", "30%", "\"1\"", "１", "−1"]
+  pieces = [".", "-", "e5", "1e", "1e+", "1e1.5", "1.2.3", "--1", "+-1", "=1", "1=", "1e999s"]
+  part = "{each("dead_time", "uncertainty", "fraction")}={each(words[..] + pieces)}"
+  expect from_line(part) fails InvalidLine.malformed_part(quoted) and quoted == part
 }
 
 test "a fraction is judged by its nearest float" {
@@ -115,17 +81,45 @@ test "a line that's cut short in its last number can read as another detector" {
   expect from_line(line) fails InvalidLine.malformed_part("fraction=")
 }
 
-test "nothing else is a value" {
-  words = ["", "nan", "inf", "-inf", "Infinity", "0x1", "1_0", "1f", "30%", "\"1\"", "１", "−1"]
-  pieces = [".", "-", "e5", "1e", "1e+", "1e1.5", "1.2.3", "--1", "+-1", "=1", "1=", "1e999s"]
-  part = "{each("dead_time", "uncertainty", "fraction")}={each(words[..] + pieces)}"
-  expect from_line(part) fails InvalidLine.malformed_part(quoted) and quoted == part
+// ## White space
+
+test "any white space around a line is ignored" {
+  space = each("", " \t ", "\n", "\r\n", "\u{b}\u{c}", "\u{a0}\u{2028}")
+  expect from_line("{space}dead_time=1 \t fraction=0{space}") == Detector.non_paralyzable(1.0)
+  expect from_line("\ndead_time=1e-4 fraction=0\n") == Detector.non_paralyzable(1e-4)
 }
+
+test "only spaces and tabs separate parts" {
+  line = "dead_time=1{each("\n", "\r\n", "\u{c}", "\u{a0}", ",", ";", "")}fraction=0"
+  expect from_line(line) fails InvalidLine.malformed_part(quoted) and quoted == line
+}
+
+// All of Unicode's white space, but for the space and the tab, which separate parts.
+const inner_spaces = "\n\u{b}\u{c}\r\u{85}\u{a0}\u{1680}\u{2000}\u{2001}\u{2002}\u{2003}\u{2004}"
+  + "\u{2005}\u{2006}\u{2007}\u{2008}\u{2009}\u{200a}\u{2028}\u{2029}\u{202f}\u{205f}\u{3000}"
+
+test "any white space anywhere in a part makes it malformed, whatever its name" {
+  plain = each("uncertainty=+1.5e-6", "dead_time=1", "oops=1")
+  at = each(0..=plain.size)
+  part = "{plain[..at]}{each(inner_spaces.char_list())}{plain[at..]}"
+  expect from_line("dead_time=1 {part} fraction=0") fails InvalidLine.malformed_part(quoted)
+    and quoted == part
+}
+
+test "a byte order mark isn't white space, and shows in the unknown name" {
+  line = "\u{feff}dead_time=1e-4 fraction=0"
+  expect from_line(line) fails InvalidLine.unknown_name("\u{feff}dead_time=1e-4")
+  expect line_message(line)
+    == `"<U+FEFF>dead_time=1e-4" doesn't name dead_time, uncertainty or fraction`
+}
+
+// ## Which fault comes first
 
 test "the leftmost bad part is refused, before anything that's missing or impossible" {
   (line, refusal) = each<(Str, InvalidLine)>(
     ("dead_time=100us fraction=0", :malformed_part("dead_time=100us")),
     ("deadtime=1e-4 fraction=0", :unknown_name("deadtime=1e-4")),
+    ("deadtime=1e-4 \nfraction=0", :unknown_name("deadtime=1e-4")),
     ("dead_time=1e-4 fraction=0 dead_time=1e-4", :repeated_name("dead_time=1e-4")),
     ("dead_time=1e-4 fraction=0,3", :malformed_part("fraction=0,3")),
     ("dead_time = 1e-4 fraction=0", :malformed_part("dead_time")),
@@ -167,6 +161,8 @@ test "an impossible value is refused as it is when a detector is made" {
   expect from_line(line) fails InvalidDetector(found) and found == refusal
 }
 
+// ## Messages
+
 fn line_message(line: Str) -> Text { message(() => from_line(line)) }
 
 test line_message {
@@ -176,24 +172,6 @@ test line_message {
   ""                       => "the line has no dead_time"
   "dead_time=1"            => "the line has no fraction"
   "dead_time=1 fraction=2" => "the paralyzable fraction must be from 0 to 1, but is 2"
-}
-
-test "a message shows an escape by its code point, and the refusal holds the real one" {
-  line = "dead_time=1e-4 fraction=0.3\u{1b}[2J"
-  expect from_line(line) fails InvalidLine.malformed_part("fraction=0.3\u{1b}[2J")
-  expect line_message(line).starts_with(`"fraction=0.3<U+001B>[2J" isn't`)
-}
-
-test "a message shows a character that isn't ASCII by its code point" {
-  expect line_message("dead_time=100\u{b5}s fraction=0").starts_with(`"dead_time=100<U+00B5>s" `)
-  expect line_message("\u{1f600}").starts_with(`"<U+1F600>" `)
-}
-
-test "a byte order mark isn't white space, and shows in the unknown name" {
-  line = "\u{feff}dead_time=1e-4 fraction=0"
-  expect from_line(line) fails InvalidLine.unknown_name("\u{feff}dead_time=1e-4")
-  expect line_message(line)
-    == `"<U+FEFF>dead_time=1e-4" doesn't name dead_time, uncertainty or fraction`
 }
 
 test "a message shows printable ASCII as it is, and any other character by its code point" {
@@ -214,6 +192,24 @@ test "a message shows printable ASCII as it is, and any other character by its c
   expect "{refusal}".starts_with("\"{shown}a{shown}\" ")
 }
 
+// Checks that the line is refused for this malformed part, and that its message shows it so.
+fn expect_quoted(line: Str, part: Str, shown: Str) {
+  expect from_line(line) fails InvalidLine.malformed_part(quoted) and quoted == part
+  expect line_message(line).starts_with("\"{shown}\" isn't")
+}
+
+test "a refusal holds its part as it was written, and only its message shows code points" {
+  escape = "fraction=0.3\u{1b}[2J"
+  expect_quoted("dead_time=1e-4 {escape}", escape, "fraction=0.3<U+001B>[2J")
+  expect_quoted("dead_time=100\u{b5}s fraction=0", "dead_time=100\u{b5}s", "dead_time=100<U+00B5>s")
+  expect_quoted("\u{1f600}", "\u{1f600}", "<U+1F600>")
+
+  (space, code) = each(("\n", "000A"), ("\r", "000D"), ("\u{2028}", "2028"), ("\u{a0}", "00A0"))
+  (before, after) = each(("", "fraction=0"), ("frac", "tion=0"))
+  part = "{before}{space}{after}"
+  expect_quoted("dead_time=1e-4 {part}", part, "{before}<U+{code}>{after}")
+}
+
 test "any line's message is printable ASCII, whatever it's refused for" (text: Text, value: F64) {
   line = each(
     text,
@@ -225,6 +221,8 @@ test "any line's message is printable ASCII, whatever it's refused for" (text: T
 
   expect line_message(line).chars.all(char => char is ' '..='~')
 }
+
+// ## Writing a line
 
 test "a written line has all three numbers in order, and no line ending" {
   expect to_line(from_line("  fraction=0\tdead_time=0.001\r\n"))
@@ -266,6 +264,17 @@ test "any detector's numbers come back exactly" (seed: Int) {
     uncertainty = random_float(edit rng, F64.max_value())
     expect_round_trip(Detector.hybrid(dead_time, uncertainty, random_float(edit rng, 1.0)))
   }
+}
+
+// ## The low branch
+
+test "a paralyzable detector's line needs the low-branch call, and can't stand in for it" {
+  detector = from_line("dead_time=1e-6 fraction={each("1", "0.99999999999999999")}")
+  expect detector.true_rate(2e5) fails :two_valued
+  expect detector.assume_low_branch().true_rate(2e5).rate.to_fixed(1) == "259171.1"
+  expect from_line("dead_time=1e-6 fraction=1 low_branch=1") fails InvalidLine.unknown_name(
+    "low_branch=1"
+  )
 }
 
 fn expect_same_answers(reader: Detector, writer: Detector) {
