@@ -5,6 +5,10 @@ fn run_of(detector: Detector, pairs: [(Int, F64)]) -> Run {
   detector.true_run(pairs.map(((tally, length)) => Interval { tally, length }))
 }
 
+fn repeated(count: Size, tally: Int, length: F64) -> List<(Int, F64)> {
+  List.filled(count, (tally, length))
+}
+
 fn Entry.correction(self) -> Correction {
   :corrected(correction) = self else panic("the entry was refused")
   correction
@@ -26,6 +30,14 @@ fn Run.summary_text(self, places: Int) -> Text {
   mean = figures(mean_rate, uncertainty, places)
   "{measured_total} to {corrected_total} in {length} at {mean}, {left_out} left out"
 }
+
+// Checks that no uncertainty is negative or NaN.
+fn expect_sound(uncertainty: Uncertainty) {
+  expect 0.0 <= uncertainty.dead_time <= uncertainty.combined
+  expect 0.0 <= uncertainty.counting <= uncertainty.combined
+}
+
+// ## Entries and refusals
 
 test "a run's intervals can differ in length" {
   run = run_of(Detector.non_paralyzable(100e-6, 2e-6), [(5000, 1.0), (0, 0.5), (4000, 2.0)])
@@ -73,24 +85,7 @@ test "a paralyzable detector's run is corrected after the low-branch call" {
     == "350000 to 503872 in 1.5 at 335914.8 (2168.1, 659.8, 2266.3), 1 left out"
 }
 
-test "a run with no corrected entry has no summary" {
-  detector = Detector.non_paralyzable(1e-3)
-  expect run_of(detector, []) == Run { entries: [], summary: none }
-  expect run_of(detector, [(1000, 1.0)])
-    == Run { entries: [:refused(:above_maximum(1000.0))], summary: none }
-}
-
-test "a run that counted nothing has a summary of zeros" {
-  run = run_of(Detector.hybrid(100e-6, 2e-6, 0.3), [(0, 1.0), (0, 0.5)])
-  expect run.summary == Summary {
-    measured_total: 0,
-    corrected_total: 0,
-    length: 1.5,
-    mean_rate: 0.0,
-    uncertainty: Uncertainty { dead_time: 0.0, counting: 0.0, combined: 0.0 },
-    left_out: 0,
-  }
-}
+// ## One interval, against the list call and the rate call
 
 // Checks a run of one interval against the list call and the rate call.
 fn expect_same_alone(detector: Detector, tally: Int, length: F64) {
@@ -114,12 +109,6 @@ fn expect_same_alone(detector: Detector, tally: Int, length: F64) {
   expect entry.correction().rate == estimate.rate
   expect entry.correction().uncertainty.dead_time == estimate.uncertainty
   expect_sound(entry.correction().uncertainty)
-}
-
-// Checks that no uncertainty is negative or NaN.
-fn expect_sound(uncertainty: Uncertainty) {
-  expect 0.0 <= uncertainty.dead_time <= uncertainty.combined
-  expect 0.0 <= uncertainty.counting <= uncertainty.combined
 }
 
 const odd_tallies: List<Int> = [
@@ -165,15 +154,22 @@ test "a run of any one interval gets the list call's tally or its refusal" (
   expect_same_alone(detector.assume_low_branch(), interval.tally, interval.length)
 }
 
+test "a run of one interval rounds a half as the list call does" {
+  (tally, odd, exponent) = (each(1, 7, 999_999_937), each(1, 25, 19_999_999), each(-7, -1, 0))
+  length = F64.from_decimal(tally * (2 * tally + odd), exponent)
+  for shortfall in 0..40 {
+    dead_time = F64.from_decimal(odd, exponent) * (1.0 - F64(shortfall) * F64.epsilon() / 2.0)
+    expect_same_alone(Detector.non_paralyzable(dead_time), tally, length)
+  }
+}
+
 test "an interval whose true rate doesn't fit is refused, though its tally would fit" {
   detector = Detector.non_paralyzable(9e-309)
   expect detector.true_tallies([1], 1e-308) == [10]
   expect run_of(detector, [(1, 1e-308)]).entries == [:refused(:too_large)]
 }
 
-fn repeated(count: Size, tally: Int, length: F64) -> List<(Int, F64)> {
-  List.filled(count, (tally, length))
-}
+// ## Carrying remainders
 
 test "a run carries the remainders that a list drops" {
   detector = Detector.non_paralyzable(1e-3)
@@ -210,6 +206,12 @@ test "a million small tallies lose nothing to rounding" {
   expect summary_of(run).corrected_total == 10_204_082
   expect summary_of(run).length == 100_000.0
   expect summary_of(run).mean_rate.is_near(100.0 / 0.98, 1e-13)
+}
+
+test "a tally that no float can hold keeps every count in a run" {
+  pairs = [((1 << 53) + 1, 1.0), ((1 << 62) + 1, 1.0)]
+  expect tallies_of(run_of(Detector.non_paralyzable(each(0.0, 1e-40)), pairs))
+    == [(1 << 53) + 1, (1 << 62) + 1]
 }
 
 // With whole-number times, a non-paralyzable correction is exactly tally * length / live time. Each
@@ -269,15 +271,6 @@ test "a half goes up in a run that's close to saturation" {
   expect tallies_of(run_of(Detector.non_paralyzable(1.0), [(1, 3.0), (1, 1.00005)])) == [2, 20_001]
 }
 
-test "a run of one interval rounds a half as the list call does" {
-  (tally, odd, exponent) = (each(1, 7, 999_999_937), each(1, 25, 19_999_999), each(-7, -1, 0))
-  length = F64.from_decimal(tally * (2 * tally + odd), exponent)
-  for shortfall in 0..40 {
-    dead_time = F64.from_decimal(odd, exponent) * (1.0 - F64(shortfall) * F64.epsilon() / 2.0)
-    expect_same_alone(Detector.non_paralyzable(dead_time), tally, length)
-  }
-}
-
 test "the allowance for halves doesn't build up over a run" {
   // Floats hold each of the first corrections exactly, but their allowances would add up to 0.19.
   // The last ones lose 0.4998 and then 0.0002.
@@ -292,11 +285,7 @@ test "a count that a large allowance added is given back, but not from what was 
   expect tallies_of(run) == [14_924_373_135, 0, 1, 1000]
 }
 
-test "a tally that no float can hold keeps every count in a run" {
-  pairs = [((1 << 53) + 1, 1.0), ((1 << 62) + 1, 1.0)]
-  expect tallies_of(run_of(Detector.non_paralyzable(each(0.0, 1e-40)), pairs))
-    == [(1 << 53) + 1, (1 << 62) + 1]
-}
+// ## Uncertainties
 
 // Each row is a fraction, a tally, a length and the counting uncertainty for a dead time of 2e-6.
 // They were worked out to 80 digits with Python's mpmath, from the formula that's in README.md.
@@ -360,6 +349,63 @@ test "an uncertainty that overflows is infinite, and refuses nothing" {
   expect uncertainty.dead_time == F64.infinity() and uncertainty.combined == F64.infinity()
 }
 
+// ## The summary
+
+test "a run with no corrected entry has no summary" {
+  detector = Detector.non_paralyzable(1e-3)
+  expect run_of(detector, []) == Run { entries: [], summary: none }
+  expect run_of(detector, [(1000, 1.0)])
+    == Run { entries: [:refused(:above_maximum(1000.0))], summary: none }
+}
+
+test "a run that counted nothing has a summary of zeros" {
+  run = run_of(Detector.hybrid(100e-6, 2e-6, 0.3), [(0, 1.0), (0, 0.5)])
+  expect run.summary == Summary {
+    measured_total: 0,
+    corrected_total: 0,
+    length: 1.5,
+    mean_rate: 0.0,
+    uncertainty: Uncertainty { dead_time: 0.0, counting: 0.0, combined: 0.0 },
+    left_out: 0,
+  }
+}
+
+test "a summary is the same in any unit of time" {
+  unit = 1.0.ldexp(each(-900, 900))
+  pairs = [(5000, 1.0), (0, 0.5), (4000, 2.0)]
+  expected = summary_of(run_of(Detector.hybrid(5e-5, 2e-6, 0.3), pairs))
+  scaled_pairs = pairs.map(((tally, length)) => (tally, length * unit))
+  summary = summary_of(run_of(Detector.hybrid(5e-5 * unit, 2e-6 * unit, 0.3), scaled_pairs))
+
+  expect figures(summary.mean_rate * unit, summary.uncertainty.times(unit), 9)
+    == figures(expected.mean_rate, expected.uncertainty, 9)
+}
+
+fn Uncertainty.times(self, factor: F64) -> Uncertainty {
+  Uncertainty {
+    dead_time: @dead_time * factor,
+    counting: @counting * factor,
+    combined: @combined * factor,
+  }
+}
+
+test "an infinite uncertainty makes the summary's infinite, however little its interval weighs" {
+  var infinite = 0
+  for percent in 1..100 {
+    detector = Detector.hybrid(1e-200, 1e-202, F64(percent) / 100.0)
+    run = run_of(detector, [(1, 1.0 / detector.max_measured_rate()), (0, 1e300)])
+    expect_sound(summary_of(run).uncertainty)
+    if run.entries[0] is :corrected(first) and first.uncertainty.counting == F64.infinity() {
+      infinite += 1
+      expect summary_of(run).uncertainty == first.uncertainty
+    }
+  }
+
+  expect infinite > 0
+}
+
+// ## Totals that are too large
+
 test "a run whose total doesn't fit is refused whole" {
   detector = Detector.non_paralyzable(0.0)
   huge = 5_000_000_000_000_000_000
@@ -388,24 +434,7 @@ test "an interval that's too large by itself is left out, and doesn't refuse the
   expect run.summary_text(2) == "7 to 7 in 1 at 7 (0, 2.65, 2.65), 2 left out"
 }
 
-test "a summary is the same in any unit of time" {
-  unit = 1.0.ldexp(each(-900, 900))
-  pairs = [(5000, 1.0), (0, 0.5), (4000, 2.0)]
-  expected = summary_of(run_of(Detector.hybrid(5e-5, 2e-6, 0.3), pairs))
-  scaled_pairs = pairs.map(((tally, length)) => (tally, length * unit))
-  summary = summary_of(run_of(Detector.hybrid(5e-5 * unit, 2e-6 * unit, 0.3), scaled_pairs))
-
-  expect figures(summary.mean_rate * unit, summary.uncertainty.times(unit), 9)
-    == figures(expected.mean_rate, expected.uncertainty, 9)
-}
-
-fn Uncertainty.times(self, factor: F64) -> Uncertainty {
-  Uncertainty {
-    dead_time: @dead_time * factor,
-    counting: @counting * factor,
-    combined: @combined * factor,
-  }
-}
+// ## Any run
 
 // Checks what has to be true of every run, and that refused intervals change nothing else.
 fn expect_sound_run(detector: Detector, intervals: [Interval]) {
@@ -450,19 +479,4 @@ test "a busy run under any model is sound" (percent: u8, pairs: List<(i16, u8)>)
     Detector.hybrid(1e-4, 2e-6, F64(percent % 101) / 100.0).assume_low_branch(),
     pairs.map(((tally, tenths)) => Interval { tally, length: F64(tenths) / 10.0 }),
   )
-}
-
-test "an infinite uncertainty makes the summary's infinite, however little its interval weighs" {
-  var infinite = 0
-  for percent in 1..100 {
-    detector = Detector.hybrid(1e-200, 1e-202, F64(percent) / 100.0)
-    run = run_of(detector, [(1, 1.0 / detector.max_measured_rate()), (0, 1e300)])
-    expect_sound(summary_of(run).uncertainty)
-    if run.entries[0] is :corrected(first) and first.uncertainty.counting == F64.infinity() {
-      infinite += 1
-      expect summary_of(run).uncertainty == first.uncertainty
-    }
-  }
-
-  expect infinite > 0
 }
