@@ -311,7 +311,9 @@ fn measured_rate(tally: Int, length: F64) -> F64 fails Refusal {
   measured
 }
 
-// The true rate is measured * (1 + loss), and the loss depends on measured * dead time.
+// Returns how far the true rate moves with the dead time's uncertainty, to first order. The true
+// rate is measured * (1 + loss), and the loss depends on measured * dead time, so that's measured
+// squared, times the loss's slope, times the dead time's uncertainty.
 fn Detector.rate_uncertainty(self, measured: F64, loss: F64) -> F64 {
   // An exact dead time carries over nothing, even where the slope is infinite.
   if @dead_time_uncertainty == 0.0 { return 0.0 }

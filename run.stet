@@ -32,8 +32,11 @@ pub data Summary {
 pub data Run { entries: List<Entry>, summary: Summary? }
 
 // Corrects each interval of a run. One that can't be corrected gets a refused entry, and changes no
-// other. Remainders are carried, so the corrected tallies so far always add up to the whole number
-// nearest to the exact corrections so far. A total that doesn't fit fails the whole run.
+// other. A total that doesn't fit fails the whole run.
+//
+// Remainders are carried, so the corrected tallies so far add up to less than 0.5 below the
+// corrections so far, as floats give them, and at most 0.5003 above. That becomes 0.751 above if an
+// interval's strain, its lost events times true rate / measured rate, is over 10^11.
 pub fn Detector.true_run(self, intervals: [Interval]) -> Run fails Refusal uses nothing {
   claim @is_two_valued() == (fails Refusal.two_valued)
   claim if not @is_two_valued() { succeeds or fails Refusal.too_large }
@@ -44,8 +47,7 @@ pub fn Detector.true_run(self, intervals: [Interval]) -> Run fails Refusal uses 
 
   claim if succeeds { is_summary_of(intervals, result.entries, result.summary) }
 
-  // At every point in the run, rounding has cost under half a count, and added at most a half and
-  // the allowance for halves. That's tiny unless an interval is extreme.
+  // Rounding keeps to its bounds at every point in the run. rounding.stet gives their reasons.
   spec is_usual = every interval in intervals { not @is_extreme(interval) }
   spec excess = if is_usual { usual_excess } else { extreme_excess }
   claim if succeeds {
@@ -135,8 +137,9 @@ fn Detector.next_entry(self, interval: Interval, edit carry: Carry) -> Entry fai
   :corrected(Correction { tally, rate: estimate.rate, uncertainty })
 }
 
-// The measured rate's standard deviation, times the slope of the true rate against it. The true
-// rate is measured * (1 + loss), and the loss depends on measured * dead time.
+// Returns the true rate's uncertainty from counting statistics. That's the measured rate's standard
+// deviation, times the slope of the true rate against it. The true rate is measured * (1 + loss),
+// and the loss depends on measured * dead time.
 fn Detector.counting_uncertainty(self, interval: Interval, loss: F64) -> F64 {
   reading = F64(interval.tally) / interval.length * @dead_time
   variance = F64(interval.tally) * curve.fano_factor(reading * (1.0 + loss), @paralyzable_fraction)
@@ -150,7 +153,8 @@ fn uncertainty_of(dead_time: F64, counting: F64) -> Uncertainty {
   Uncertainty { dead_time, counting, combined: dead_time.hypot(counting) }
 }
 
-// The remainder is what the exact corrections add up to, less the corrected tallies.
+// Returns the summary of the corrected entries, or none if there aren't any. The remainder is what
+// the exact corrections add up to, less the corrected tallies.
 fn summarize(intervals: [Interval], entries: [Entry], remainder: F64) -> Summary? fails Refusal {
   proved require entries.size == intervals.size
   claim if succeeds { is_summary_of(intervals, entries, result) } else { fails Refusal.too_large }
