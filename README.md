@@ -1,7 +1,10 @@
 # deadtime
-A Stet package that recovers the true rate of events from the lower rate that a counting detector shows, because each event blinds it briefly.
+A counting detector is blind for a short *dead time* after each event, so the rate that it shows is lower than the true one. This Stet package recovers the true rate, with its uncertainty, from a measured rate or from tallies of counts. It refuses a reading that no true rate could give, and it won't choose between a paralyzable detector's two true rates unless you tell it to.
 
-Add it to your program with `stet add DIR lab/deadtime`, where DIR is this folder. It needs no grants.
+## Getting started
+Add the package to your program with `stet add DIR lab/deadtime`, where DIR is this folder. It needs no grants. Then describe your detector, and ask it to correct what you measured.
+
+This program describes a Geiger tube whose dead time is 100 ± 2 µs. It corrects a reading of 2000 per second, and then four tallies that were each counted in 0.1 s. Save it as src/main.stet, and run it with `stet run`.
 
 ```stet
 import lab/deadtime { Detector }
@@ -9,15 +12,19 @@ import lab/deadtime { Detector }
 fn main() {
   tube = Detector.hybrid(100e-6, dead_time_uncertainty: 2e-6, paralyzable_fraction: 0.3)
   estimate = tube.true_rate(2000.0)
-  Console.print("{estimate.rate.to_fixed(0)} ± {estimate.uncertainty.to_fixed(0)}")  // 2543 ± 15
-  Console.print("{tube.true_tallies([12, 0, 250, 400], interval: 0.1)}")  // [12, 0, 344, 783]
+  Console.print("{estimate.rate.to_fixed(0)} ± {estimate.uncertainty.to_fixed(0)}")
+  Console.print("{tube.true_tallies([12, 0, 250, 400], interval: 0.1)}")
 }
+```
+```output
+2543 ± 15
+[12, 0, 344, 783]
 ```
 
 Times are in seconds and rates in events per second, or in any other unit and its inverse. demo/main.stet is a longer example, which `stet build demo/main.stet -o tmp/demo` builds.
 
 ## Models
-With a true rate n, a dead time τ and a paralyzable fraction f:
+A non-paralyzable detector ignores the events that arrive while it's dead. In a paralyzable one, each of them starts the dead time again. In a hybrid, only a fraction f of the dead time is paralyzable. This is what each shows for a true rate n and a dead time τ.
 
 | Detector | Measured rate | Its maximum |
 |-|-|-|
@@ -28,15 +35,19 @@ With a true rate n, a dead time τ and a paralyzable fraction f:
 σ is the dead time's uncertainty, which the first two take as an optional second argument. If you have Lee and Gardner's two dead times, τ is their sum and f is the paralyzable one's share of it. An impossible argument fails with `InvalidDetector`.
 
 ## Calls
-| Call | What it returns |
+| Call | What it does |
 |-|-|
-| `true_rate(measured)` | An `Estimate`, with the true `rate` and the `uncertainty` that σ gives it. That's to first order, and leaves out counting statistics. Near the maximum it grows without bound, and may be infinite. |
-| `true_tallies(tallies, interval)` | Each interval's corrected tally, rounded to the nearest whole number, with halves going up. Each is rounded by itself, so small tallies can add up to less than their total's correction. The interval is real time, and not live time. |
-| `true_run(intervals)` | A `Run`, with an entry for each `Interval` and a summary. See below. |
-| `max_measured_rate()` | The model's maximum. A reading above it is refused. |
-| `assume_low_branch()` | The same detector, allowed to take the lower of a paralyzable reading's two true rates. |
+| `true_rate(measured)` | It returns an `Estimate`, with the true `rate` and the `uncertainty` that σ gives it. |
+| `true_tallies(tallies, interval)` | It corrects a list of tallies that were each counted for the same time. That `interval` is real time, and not live time. |
+| `true_run(intervals)` | It corrects [a whole run](#a-whole-run), with error bars and a summary. |
+| `max_measured_rate()` | It returns the model's maximum, which is infinite if there's no dead time. A reading above it is refused. |
+| `assume_low_branch()` | It returns the same detector, allowed to take [the lower of a paralyzable reading's two true rates](#the-low-branch). |
 
-A correction that can't be made fails with a `Refusal`. If one tally is the cause, the list fails with a `RefusedTally`, which has its index and the reason.
+An estimate's uncertainty is to first order, and leaves out counting statistics. It's 0 if σ is. Otherwise it grows without bound toward the maximum, and may be infinite. At a curve's peak, the rate itself has only about 7 good digits, and fewer if f is tiny.
+
+A list's tallies are each rounded to the nearest whole number, with halves going up. No remainder is carried, so small tallies can add up to less than their total's correction. NOTES.md gives the limits that floats put on rounding.
+
+A correction that can't be made fails with a `Refusal`. The first tally that's refused fails its whole list with a `RefusedTally`, which has its index and the reason.
 
 ## A whole run
 `true_run` takes intervals of any lengths, in real time, and refuses them one by one. It also gives error bars, and keeps the part of the correction that rounding each tally alone would drop.
@@ -53,27 +64,33 @@ fn main() {
 
   for entry in run.entries {
     match entry {
-      :corrected(correction) => Console.print("{correction.tally}")  // 10000, and later 5000
-      :refused(reason) => Console.print("{reason}")  // The second is above the maximum.
+      :corrected(correction) => Console.print("{correction.tally}")
+      :refused(reason) => Console.print("{reason}")
     }
   }
 
   if run.summary is some(summary) {
     mean = "{summary.mean_rate.to_fixed(0)} ± {summary.uncertainty.combined.to_fixed(0)}"
-    Console.print("{mean}, with {summary.left_out} left out")  // 5000 ± 92, with 1 left out
+    Console.print("{mean}, with {summary.left_out} left out")
   }
 }
 ```
+```output
+10000
+no true rate gives this reading: the model's maximum rate is 10000 counts per unit of time
+5000
+5000 ± 92, with 1 left out
+```
 
-A refused entry has the reason that `true_tallies` gives for that interval alone, or `:too_large` if its true rate overflows. A corrected one has a `tally`, the true `rate`, and that rate's `uncertainty` in three parts:
+A refused entry has the reason that `true_tallies` gives for that interval alone, or `:too_large` if its true rate overflows, and it changes no other entry. A corrected one has a `tally`, the true `rate`, and that rate's `uncertainty` in three parts. None of them is ever negative or NaN.
 
 | Part | What it is |
 |-|-|
-| `dead_time` | The one that `true_rate` gives. |
-| `counting` | √(kF) / T times the slope of the true rate n against the measured rate m, for a tally k and a length T. F is 1 − 2fmτ − exp(−fnτ) × (1 − 1 / (1 + (1 − f)nτ)²). |
-| `combined` | The root of their squares' sum. |
+| `dead_time` | This is the one that `true_rate` gives. |
+| `counting` | This is √(kF) / T times the slope of the true rate n against the measured rate m, for a tally k and a length T. F is 1 − 2fmτ − exp(−fnτ) × (1 − 1 / (1 + (1 − f)nτ)²). |
+| `combined` | This is the root of the sum of the other two's squares. |
 
-An interval's exact correction is its true rate times its length. Remainders are carried, so at each corrected entry the tallies so far add up to the whole number nearest to the exact corrections so far, with halves going up. NOTES.md gives the limits that floats put on that.
+An interval's exact correction is its true rate times its length. Remainders are carried, so at each corrected entry the tallies so far add up to the whole number nearest to the exact corrections so far, with halves going up. NOTES.md gives the limits that floats put on that. A tally of 0 stays 0, and a run of one interval gets the tally that a list would.
 
 The `summary` covers only the corrected entries, and is none if there are none. It has their `measured_total`, `corrected_total` and `length`, their `mean_rate` with its `uncertainty`, and how many intervals were `left_out`. The mean is the exact corrections' sum over the length. Its uncertainties weigh each entry's by its length: the counting ones are independent and add as squares, while the dead time ones share one cause and add plainly.
 
@@ -100,9 +117,13 @@ import lab/deadtime/calibration
 
 fn main() {
   tube = calibration.from_line("dead_time=100e-6 uncertainty=2e-6 fraction=0.3\n")
-  Console.print(tube.true_rate(2000.0).rate.to_fixed(0))  // 2543
-  Console.print(calibration.to_line(tube))  // dead_time=0.0001 uncertainty=0.000002 fraction=0.3
+  Console.print(tube.true_rate(2000.0).rate.to_fixed(0))
+  Console.print(calibration.to_line(tube))
 }
+```
+```output
+2543
+dead_time=0.0001 uncertainty=0.000002 fraction=0.3
 ```
 
 A line has name=value parts in any order, with spaces or tabs between them, and white space around it is ignored. `dead_time` and the paralyzable `fraction` are required, and a missing `uncertainty` is 0. Each value is a decimal number with no unit, and may have a sign and an exponent. `to_line` writes all three in the order above, with no line ending, and with enough digits to come back to the last bit.
@@ -125,7 +146,15 @@ A message shows each character that isn't printable ASCII as `<U+XXXX>`, with it
 A paralyzable detector gives the same reading for a weak source as for one that swamps it, so every correction fails with `:two_valued`. If you're sure that the true rate is at most 1/τ, say so:
 
 ```stet
-weak = Detector.paralyzable(1e-6).assume_low_branch().true_rate(200_000.0)  // weak.rate is 259171.1
+import lab/deadtime { Detector }
+
+fn main() {
+  weak = Detector.paralyzable(1e-6).assume_low_branch().true_rate(200_000.0)
+  Console.print(weak.rate.to_fixed(1))
+}
+```
+```output
+259171.1
 ```
 
 **A hybrid detector can be swamped too.** For any f between 0 and 1 its readings peak and then fall, and it gives the true rate below the peak without the marked call. With f = 1 it's the paralyzable model, and is refused like it. An f that's only close to 1, as from a fit or from `0.7 + 0.2 + 0.1`, isn't refused.
