@@ -82,7 +82,7 @@ no true rate gives this reading: the model's maximum rate is 10000 counts per un
 5000 ± 92, with 1 left out
 ```
 
-A refused entry has the reason that `true_tallies` gives for that interval alone, or `:too_large` if its true rate overflows, and it changes no other entry. A corrected one has a `tally`, the true `rate`, and that rate's `uncertainty` in three parts. None of them is ever negative or NaN.
+A refused entry has the reason that `true_tallies` gives for that interval alone, or `:too_large` if its true rate overflows, and it changes no other entry. A corrected one has a `tally`, the true `rate`, and that rate's `uncertainty` in three parts. No uncertainty is ever negative or NaN.
 
 | Part | What it is |
 |-|-|
@@ -189,56 +189,28 @@ These are beyond a ban's reach:
 - **Other projects.** A subfolder with its own package.stet and `limits` block needs its own ban. So does a project that adds your library as a package, since `stet add` doesn't apply yours.
 - **A package that you mark `trusted`,** under the ban on all opt-outs. The two bans that name the call do stop it.
 
-## What's proved
-**Detectors**
-- Each model accepts exactly the arguments that are possible, and keeps all of them.
-- No detector starts with the low-branch assumption, even one that's read from a line.
-- A paralyzable detector, or a hybrid one whose f is exactly 1, refuses every rate, list and run until `assume_low_branch` is called. No other detector is refused as `:two_valued`. That covers today's calls, and only a script guards against a new one.
+## What's proved, and what's only tested
+A proof covers every input, while a test covers the ones that it tries. In short, the safety rules are proved, and most of the accuracy is only tested.
 
-**Rates and lists**
-- No rate or tally is corrected if it's above `max_measured_rate()`, or within rounding of 1/τ. Only those are refused as `:above_maximum`, and the refusal holds the maximum. Any other valid one is corrected, or refused as `:too_large`.
-- The maximum is 1/τ for a non-paralyzable detector, and infinite for any with no dead time.
-- A true rate is finite and never below the measured one. Its uncertainty is 0 if the dead time's is.
-- A corrected tally is a whole number that's never below the measured tally.
-- A corrected list has the same length and order as its input. A `RefusedTally` names the first tally that can't be corrected.
-- A non-paralyzable detector never refuses a reading of up to 99% of its maximum, and corrects it accurately. That's for dead times from 10^-15 to 10^3, and these ranges:
-  - For a measured rate from 10^-9 to 10^15, the true rate gives it back to 1 part in 10^12.
-  - For a tally from 1 to 10^9, in an interval from 10^-6 to 10^9, the correction is within 0.52 of what the model's formula gives in floats.
+### Proved
+- **A paralyzable detector refuses every rate, list and run** until you call `assume_low_branch`. No detector starts with that assumption, even one that's read from a line.
+- **No reading above `max_measured_rate()` is corrected.** Apart from the rule above, any other valid reading is refused only if it's within rounding of 1/τ, or as `:too_large`.
+- **A true rate or a corrected tally is never below what you measured,** and the tally is a whole number.
+- **A list or a run keeps its length and order.** A summary's two totals cover just the corrected entries.
+- **Rounding doesn't build up over a run.** The tallies so far stay less than 0.5 below the corrections that floats give, and at most 0.5003 above. That becomes 0.751 above if an interval's *strain*, its lost events times true rate / measured rate, is over 10^11.
+- **A non-paralyzable detector is accurate up to 99% of its maximum,** for dead times from 10^-15 to 10^3.
+  - For a reading from 10^-9 to 10^15, the true rate gives it back to 1 part in 10^12.
+  - A list's tally from 1 to 10^9, in an interval from 10^-6 to 10^9, comes within 0.52 of what the model's formula gives in floats.
+- **A malformed line or an impossible detector is refused,** and one that's accepted has the numbers that you gave. An `InvalidLine`'s message is all printable ASCII.
+- **The solver always ends,** and no index or integer sum goes out of range. It takes `stet release` to prove that last part.
 
-**Runs**
-- A run has an entry for each interval, in its place. An interval is corrected just when `true_tallies` would correct it alone and `true_rate` would correct its rate.
-- A corrected entry's tally is never below the measured one, and 0 stays 0. Its rate and its dead time uncertainty are `true_rate`'s.
-- If a refused entry blames a bad length, a negative tally or a reading above the maximum, that's true of its interval. The only other reason is `:too_large`.
-- Rounding doesn't build up, however long the run is. At every entry, the tallies so far are less than 0.5 below the corrections so far, as floats give them, and at most 0.5003 above. That becomes 0.751 above if any interval's lost events, times its true rate over its measured one, exceed 10^11.
-- A run has a summary just when an entry was corrected. Its two totals are those of the corrected entries, `left_out` counts the others, and its length and mean are finite.
-- A whole run is only refused as `:two_valued` or `:too_large`.
+### Only tested
+- **All other accuracy is tested** against formulas, exact fractions and high-precision references. That covers the paralyzable and hybrid models' corrections and maximums, the uncertainties, the rounding of halves, and how close a run's corrections and mean are to the model's.
+- **The table of factors is tested** against a tally's variance, and against simulated detectors at 50% and 80% of the maximum.
+- **`:too_large` is given only when something overflows,** and no uncertainty is negative or NaN.
+- **A refused interval changes no other entry,** and a run of one interval gets the list's tally or its exact refusal.
+- **A good line is accepted, and a written one reads back to the last bit.** It's also only tested that just spaces and tabs separate parts, and that an impossible value gets the right reason and a printable message.
+- **Each ban stops a project's programs, scripts, web pages and libraries.** A program can't get around one with a line, by setting the assumption itself or by calling the solver.
+- **The package has no other call that takes the low branch.** The proofs cover today's calls, and a test fails if a public name is added.
 
-**Lines**
-- A line is accepted only if each part gives a number to a known name, no name repeats, it has a dead time and a fraction, and its numbers are possible. The detector then has those numbers, each read as the nearest float.
-- A line with a bad part is refused for the leftmost one, which is quoted with a reason that's true of it. If that part holds any of Unicode's white space, the reason is `:malformed_part`. A line with no bad part is refused if it has no dead time, and then if it has no fraction.
-- An `InvalidLine`'s message is all printable ASCII.
-
-**Every call**
-- The solver ends, and never goes past the peak that it works out. No index or integer sum can go out of range.
-
-These proofs leave three gaps, which only tests cover:
-- **Accuracy.** It's proved only for a non-paralyzable detector's rates and lists, in the ranges above. It isn't for the other models' corrections and maximums, for any uncertainty but that 0, or for how close a run's corrections and mean are to the model's.
-- **`:too_large`.** It isn't proved that a rate, a list, an entry or a run is refused that way only when something overflows.
-- **Good lines.** It isn't proved that a good line is accepted, that a written one reads back, or that an impossible value is refused for the right reason. Nor is it proved that just spaces and tabs separate the parts.
-
-## What's only tested
-- Hybrid and paralyzable readings get the lower true rate, which gives the reading back to 1 part in 10^14. At the peak the curve is flat, so the rate itself has only about 7 good digits there, and fewer if f is tiny.
-- Their maximum matches a search of the curve and a high-precision reference.
-- The uncertainty matches its formula, finite differences and a 50-digit reference, and is huge or infinite at the peak.
-- A corrected tally is the whole number nearest to its true rate times the interval, and exact halves go up, even if the times are decimals that a float can't hold. NOTES.md gives the limits that rounding puts on that.
-- A run of one interval gets the list call's tally or its exact refusal, and a refused interval changes no other entry.
-- A run's tallies match exact fractions, halves included, and a million intervals lose nothing.
-- The counting uncertainty matches an 80-digit reference. The combined one, and the summary's length, mean and uncertainties, match worked examples. No uncertainty is negative or NaN, even at the peak.
-- How high a total comes out matches the table of factors above. That's by simulating detectors event by event at 50% and 80% of the maximum, and from a tally's variance for the whole table.
-- A written line has its three parts in order, and its numbers come back to the last bit, at every exponent and for both zeros.
-- A refused line's message gives the right code points, and one for an impossible value is printable ASCII too.
-- Each ban, as it's printed above, stops a project's main program, its other programs, its loose scripts, a web page and a library for another language (test/bans_cover_project.sh).
-- A line gets around none of the bans, and a program can't set the assumption itself or call the solver (test/bans_have_no_bypass.sh).
-- The package offers nothing but what's listed in test/interface.txt, so a new way to the low branch can't be added unnoticed (test/interface.sh).
-
-Two things are checked at run time. The solver would panic if it worked out a negative loss of events at the curve's peak, and a run would if a fraction of a count didn't fit in its remainder.
+Two things are checked on every call that depends on them, and would panic if they failed. The solver's loss of events at the curve's peak mustn't be negative, and a fraction of a count must fit in a run's remainder.
